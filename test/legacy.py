@@ -1,0 +1,89 @@
+#!/usr/bin/env python3
+"""Pins what the older Python module does, apart from the command that calls it."""
+
+import sys
+import unittest
+from datetime import date, datetime
+from pathlib import Path
+
+sys.dont_write_bytecode = True
+sys.path.insert(0, str(Path(__file__).resolve().parent.parent / "legacy"))
+from seller_rating import Order, UnknownYear, classify, rate, ship_by
+
+at = datetime.fromisoformat
+TODAY = date(2026, 12, 18)
+
+
+def order(shipped=None, cancelled=None, by=None, placed="2026-12-14 10:00"):
+    """By default it's placed on a Monday morning, and so is due on Tuesday the 15th."""
+    return Order(at(placed), shipped and at(shipped), cancelled and at(cancelled), by)
+
+
+class Deadlines(unittest.TestCase):
+    def test_cutoff_weekends_and_holidays(self):
+        for placed, due in [
+            ("2026-12-14 14:59:59", "2026-12-15"),
+            ("2026-12-14 15:00:00", "2026-12-16"),
+            ("2026-12-18 09:00", "2026-12-21"),  # Friday
+            ("2026-12-19 09:00", "2026-12-22"),  # Saturday
+            ("2026-10-28 09:00", "2026-10-30"),  # before Republic Day
+            ("2026-12-31 16:00", "2027-01-05"),  # New Year's Day, and then a weekend
+            ("2027-03-08 09:00", "2027-03-12"),  # before Ramazan Bayramı
+            ("2025-06-05 09:00", "2025-06-10"),  # before Kurban Bayramı
+        ]:
+            with self.subTest(placed):
+                self.assertEqual(ship_by(at(placed)), date.fromisoformat(due))
+
+    def test_a_year_without_feast_days_is_refused(self):
+        for placed, year in [("2030-12-31 09:00", 2031), ("9999-12-31 23:00", 9999)]:
+            with self.assertRaises(UnknownYear) as caught:
+                ship_by(at(placed))
+            self.assertEqual(caught.exception.year, year)
+
+
+class Classes(unittest.TestCase):
+    def test_each_outcome(self):
+        for given, outcome in [
+            (order("2026-12-15 23:59"), "on_time"),
+            (order("2026-12-16 00:00"), "late"),
+            (order(), "late"),
+            (order(placed="2026-12-17 10:00"), "pending"),
+            (order(None, "2026-12-14 11:00", "seller"), "seller_cancelled"),
+            (order("2026-12-14 11:00", "2026-12-14 12:00", "seller"), "seller_cancelled"),
+            (order(None, "2026-12-15 23:59", "buyer"), "buyer_cancelled"),
+            (order(None, "2026-12-16 00:00", "buyer"), "late"),
+            (order("2026-12-14 11:00", "2026-12-17 12:00", "buyer"), "on_time"),
+            (order("2026-12-17 11:00", "2026-12-14 12:00", "buyer"), "buyer_cancelled"),
+        ]:
+            with self.subTest(given):
+                self.assertEqual(classify(given, TODAY), outcome)
+
+    def test_later_events_have_not_happened_yet(self):
+        given = order("2026-12-15 09:00", "2026-12-16 09:00", "seller")
+        outcomes = [classify(given, date(2026, 12, day)) for day in (14, 15, 16)]
+        self.assertEqual(outcomes, ["pending", "on_time", "seller_cancelled"])
+
+
+class Scores(unittest.TestCase):
+    def test_rounded_percentages(self):
+        for on_time, late, cancelled, rating in [
+            (0, 0, 0, (0, None)),
+            (1, 0, 0, (100, "gold")),
+            (18, 1, 0, (95, "gold")),  # 94.7% is rounded up to the bar.
+            (19, 0, 1, (90, "silver")),
+            (4, 1, 0, (80, "bronze")),
+            (79, 21, 0, (79, None)),
+            (1, 0, 9, (0, None)),
+        ]:
+            orders = [order("2026-12-14 11:00")] * on_time + [order()] * late
+            orders += [order(None, "2026-12-14 11:00", "seller")] * cancelled
+            with self.subTest((on_time, late, cancelled)):
+                self.assertEqual(rate(orders, TODAY), rating)
+
+    def test_only_the_last_90_days_count(self):
+        for placed, score in [("2026-09-20", 50), ("2026-09-19", 100), ("2026-12-19", 100)]:
+            orders = [order("2026-12-14 11:00"), order(placed=placed)]
+            self.assertEqual(rate(orders, TODAY)[0], score)
+
+
+unittest.main()
