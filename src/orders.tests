@@ -1,0 +1,76 @@
+import tasks
+import ./helpers { day, header, local }
+
+const sample = header + """
+  1,Işık,2026-12-14 10:00,2026-12-15 09:30:05,,,
+  1,ışık,2026-12-14 10:00,,2026-12-14 10:00,seller,yes
+  ,,,,,,
+  2, Işık ,2026-12-16T08:00:00,,,,no
+  """
+
+fn problem(text: Str) -> Text {
+  _ = read_by_seller(text) catch e { return e.message }
+  "no problem"
+}
+
+test "orders are grouped by the seller's exact name" {
+  sellers = read_by_seller(sample)
+  expect sellers.map((name, orders) => "{name} {orders.size}") == ["Işık 2", "ışık 1"]
+  expect sellers["Işık"][0] == Order {
+    id: "1",
+    placed_at: local("2026-12-14 10:00"),
+    shipped_at: local("2026-12-15 09:30:05"),
+    cancellation: none,
+    courier_failed: false,
+  }
+
+  cancelled = sellers["ışık"][0]
+  expect cancelled.cancellation == Cancellation { at: local("2026-12-14 10:00"), party: :seller }
+  expect cancelled.courier_failed and not sellers["Işık"][1].courier_failed
+  expect cancelled.age_in_days(day("2026-12-18")) == 4
+}
+
+test "a Turkish spreadsheet's export reads the same" {
+  exported = "\u{feff}" + sample.replace(",", ";").replace("\n", "\r\n")
+  expect read_by_seller(exported) == read_by_seller(sample)
+}
+
+test "the header has to name every column, even with no orders below it" {
+  expect read_by_seller(header).is_empty()
+  expect problem("") == "there's no column order_id"
+  expect problem(header.replace("courier_failed", "note")) == "there's no column courier_failed"
+}
+
+test "a bad row is refused, with its line" {
+  unpaired = "cancelled_at and cancelled_by have to be given together"
+  for (row, message) in [
+    ("2,a,2026-12-14 10:00,2026-12-14 09:59,,,", "shipped_at is before placed_at"),
+    ("2,a,2026-12-14 10:00,,2026-12-13 11:00,buyer,", "cancelled_at is before placed_at"),
+    ("2,a,2026-12-14 10:00,,,buyer,", unpaired),
+    ("2,a,2026-12-14 10:00,,2026-12-14 11:00,,", unpaired),
+    ("1,a,2026-12-15 10:00,,,,", "order 1 of line 2 is repeated"),
+    ("2, ,2026-12-14 10:00,,,,", "seller: can't be blank"),
+    ("2,a,2026-12-14 10:00,,,,maybe", "courier_failed: must be true or false"),
+    ("2,a,2026-12-14 10:00", "a row has a different number of cells than the header"),
+    (
+      "2,a,2026-12-14T10:00:00Z,,,,",
+      "placed_at: must be a date and time with no zone, such as 2026-01-02T03:04",
+    ),
+    (
+      "2,a,2026-12-14 10:00,,2026-12-14 11:00,courier,",
+      "cancelled_by: must be one of the allowed values (buyer, seller)",
+    ),
+  ] {
+    expect problem("{header}1,a,2026-12-14 10:00,,,,\n{row}") == "{message}, on line 3"
+  }
+}
+
+test "a damaged file is read or refused, and never hangs" (position: u16, new_byte: u8?) {
+  var input = copy sample.bytes
+  index = Int(position) % input.size
+  if new_byte is some(byte) { input[index] = byte } else { input.truncate(index) }
+  _ = tasks.isolated(
+    limits: tasks.Limits { cpu: :total(1s), memory: 1 << 28 },
+    () => problem(input.utf8_lossy()).size,
+  )
+}
