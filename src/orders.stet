@@ -41,6 +41,8 @@ fn Row.is_before_placing(self, event: LocalTime?) -> Bool {
 }
 
 fn Row.order(self, line: Int) -> Order {
+  // Python's dates begin with the year 1. An order's other times can't be earlier than this one.
+  if @placed_at.date.year == 0 { fail bad_line(line, "placed_at is in the year 0") }
   if @is_before_placing(@shipped_at) { fail bad_line(line, "shipped_at is before placed_at") }
   if @is_before_placing(@cancelled_at) { fail bad_line(line, "cancelled_at is before placed_at") }
 

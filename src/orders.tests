@@ -49,6 +49,7 @@ test "a bad row is refused, with its line" {
     ("2,a,2026-12-14 10:00,,,buyer,", unpaired),
     ("2,a,2026-12-14 10:00,,2026-12-14 11:00,,", unpaired),
     ("1,a,2026-12-15 10:00,,,,", "order 1 of line 2 is repeated"),
+    ("2,a,0000-12-14 10:00,,,,", "placed_at is in the year 0"),
     ("2, ,2026-12-14 10:00,,,,", "seller: can't be blank"),
     ("2,a,2026-12-14 10:00,,,,maybe", "courier_failed: must be true or false"),
     ("2,a,2026-12-14 10:00", "a row has a different number of cells than the header"),

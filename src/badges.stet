@@ -1,0 +1,8 @@
+// The badges, from worst to best, each with the score that it takes.
+
+pub table Badge | percent: Int | title: Str {
+  no_badge      | 0            | "no badge"
+  bronze        | 80           | "bronze"
+  silver        | 90           | "silver"
+  gold          | 95           | "gold"
+}

@@ -1,0 +1,39 @@
+// These call the real Python module. test/legacy.py has more cases of its own rules.
+import ./helpers { day, header }
+import ./orders
+
+fn orders_of(rows: Str) -> List<Order> { orders.read_by_seller(header + rows)["a"] }
+
+// An order that's placed on Monday morning, the 14th, is due on Tuesday.
+const one_of_each = """
+  1,a,2026-12-14 14:59:59,2026-12-15 23:59,,,
+  2,a,2026-12-14 10:00,2026-12-16 00:00,,,yes
+  3,a,2026-12-14 10:00,,2026-12-14 11:00,seller,
+  4,a,2026-12-14 10:00,2026-12-14 11:00:00.002,2026-12-14 11:00:00.001,buyer,
+  5,a,2026-12-17 15:00,,,,
+  """
+
+test "each outcome comes back, in order, with its deadline" {
+  answers = OldSystem.classify(orders_of(one_of_each), day("2026-12-18"))
+  expect answers.map(answer => "{answer.outcome.name} {answer.ship_by}") == [
+    "on_time 2026-12-15",
+    "late 2026-12-15",
+    "seller_cancelled 2026-12-15",
+    "buyer_cancelled 2026-12-15",
+    "pending 2026-12-21",
+  ]
+}
+
+test "the old rating comes back, with or without a badge" {
+  given = orders_of(one_of_each)
+  today = day("2026-12-18")
+  expect OldSystem.rate(given[..1], today) == OldRating { percent: 100, badge: :gold }
+  expect OldSystem.rate(given[..2], today) == OldRating { percent: 50, badge: :no_badge }
+  expect OldSystem.rate([], today) == OldRating { percent: 0, badge: :no_badge }
+}
+
+test "a deadline isn't guessed in a year whose feast days are unknown" {
+  given = orders_of("1,a,2030-12-31 10:00,,,,")
+  expect OldSystem.classify(given, day("2030-12-31")) fails UnknownYear { year: 2031 }
+  expect OldSystem.rate(given, day("2030-12-31")) fails UnknownYear { year: 2031 }
+}
