@@ -1,0 +1,88 @@
+// A seller's score, as an exact fraction of points, and the badge that it earns.
+import ./badges { Badge }
+import ./points { ClassifiedOrder }
+
+// Every seller starts as if two of today's orders were late. That outweighs a few good orders, and
+// hardly matters beside hundreds.
+pub const caution = 6
+
+pub type Points = Int where it >= 0
+
+// The fraction is earned / total().
+pub data Score { earned: Points, lost: Points }
+
+pub fn Score.of(orders: [ClassifiedOrder]) -> Score {
+  claim result.earned == orders.sum(order => order.earned())
+  claim result.lost == orders.sum(order => order.lost())
+
+  Score { earned: orders.sum(order => order.earned()), lost: orders.sum(order => order.lost()) }
+}
+
+pub fn Score.total(self) -> Int { @earned + @lost + caution }
+
+pub fn Score.reaches(self, badge: Badge) -> Bool { 100 * @earned >= badge.percent * @total() }
+
+pub fn Score.badge(self) -> Badge {
+  // A seller has a badge, or a better one, exactly when the fraction is at or above its bar.
+  claim every badge: Badge {
+    (result.percent >= badge.percent)
+      == (100 * @earned >= badge.percent * (@earned + @lost + caution))
+  }
+
+  if @reaches(:gold) { return :gold }
+  if @reaches(:silver) { return :silver }
+  if @reaches(:bronze) { :bronze } else { :no_badge }
+}
+
+// The score in tenths of a percent, for display.
+pub fn Score.per_mille(self) -> Int {
+  // It's rounded down, so it looks like enough for a badge only if it is.
+  claim every badge: Badge { (result >= 10 * badge.percent) == @reaches(badge) }
+
+  1000 * @earned / @total()
+}
+
+spec fn is_no_worse(after: Score, before: Score) -> Bool {
+  after.earned * (before.earned + before.lost + caution)
+    >= before.earned * (after.earned + after.lost + caution)
+}
+
+// In these rules, `after` is `before` with one more order, which may be anywhere in the list.
+
+pub proof fn a_faultless_order_never_lowers_the_score(
+  before: [ClassifiedOrder],
+  after: [ClassifiedOrder],
+  at: Int,
+) {
+  require 0 <= at < after.size, after.without(at) == before
+  require after[at].outcome is :on_time | :buyer_cancelled | :pending
+
+  claim is_no_worse(Score.of(after), Score.of(before))
+  claim Score.of(after).badge().percent >= Score.of(before).badge().percent
+}
+
+pub proof fn an_exempt_order_changes_nothing(
+  before: [ClassifiedOrder],
+  after: [ClassifiedOrder],
+  at: Int,
+) {
+  require 0 <= at < after.size, after.without(at) == before
+  require after[at].courier_failed, after[at].outcome is not :on_time
+
+  claim Score.of(after) == Score.of(before)
+}
+
+// Here `after` is `before` with any of its orders marked as courier failures.
+pub proof fn reporting_a_courier_never_hurts(before: [ClassifiedOrder], after: [ClassifiedOrder]) {
+  require after.size == before.size
+  require every at, order in before {
+    after[at] == order or after[at] == ClassifiedOrder { ..order, courier_failed: true }
+  }
+
+  claim is_no_worse(Score.of(after), Score.of(before))
+}
+
+pub proof fn a_handful_of_orders_wins_nothing(orders: [ClassifiedOrder]) {
+  claim if orders.size < 8 { Score.of(orders).badge() is :no_badge }
+  claim if orders.size < 38 { Score.of(orders).badge() is not :gold }
+}
