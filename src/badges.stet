@@ -6,3 +6,10 @@ pub table Badge | percent: Int | title: Str {
   silver        | 90           | "silver"
   gold          | 95           | "gold"
 }
+
+pub table Badge.next(self) -> Badge? {
+  :no_badge => :bronze
+  :bronze   => :silver
+  :silver   => :gold
+  :gold     => none
+}
