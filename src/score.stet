@@ -34,6 +34,10 @@ pub fn Score.badge(self) -> Badge {
   if @reaches(:bronze) { :bronze } else { :no_badge }
 }
 
+pub fn Score.is_above(self, other: Score) -> Bool {
+  i128(@earned) * other.total() > i128(other.earned) * @total()
+}
+
 // The score in tenths of a percent, for display.
 pub fn Score.per_mille(self) -> Int {
   // It's rounded down, so it looks like enough for a badge only if it is.
@@ -41,6 +45,11 @@ pub fn Score.per_mille(self) -> Int {
 
   1000 * @earned / @total()
 }
+
+// The fraction isn't reduced, so that a seller can trace both numbers to their orders.
+pub fn Score.fraction_text(self) -> Text { "{@earned}/{@total()}" }
+
+pub fn Score.percent_text(self) -> Text { "{@per_mille() / 10}.{@per_mille() % 10}%" }
 
 spec fn is_no_worse(after: Score, before: Score) -> Bool {
   after.earned * (before.earned + before.lost + caution)

@@ -24,4 +24,11 @@ test "a new seller needs 8 good orders for bronze, 18 for silver and 38 for gold
 test "a score that's just short of a bar isn't rounded up to it" {
   score = Score { earned: 94_999, lost: 4_995 }
   expect score.total() == 100_000 and score.per_mille() == 949 and score.badge() == :silver
+  expect score.fraction_text() == "94999/100000" and score.percent_text() == "94.9%"
+}
+
+test "scores are compared exactly" {
+  half = Score { earned: 6, lost: 0 }
+  expect not half.is_above(Score { earned: 7, lost: 1 })
+  expect Score { earned: 1_000_000_000_007, lost: 1_000_000_000_000 }.is_above(half)
 }
