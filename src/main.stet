@@ -1,12 +1,14 @@
 // seller-badges compare ORDERS [--today DATE]
+// seller-badges explain ORDERS [--seller NAME] [--today DATE]
 import cli
 import io
 import system
 import time { Date }
 import ./comparison
+import ./explanation
 import ./old_system { UnknownYear }
-import ./orders { BadFile }
-import ./standing
+import ./orders { BadFile, Order }
+import ./standing { Standing }
 
 // Scores a marketplace's sellers from a CSV file of their orders.
 data Options {
@@ -18,20 +20,38 @@ data Options {
 type Today = Date where it.year >= 1, "can't be in the year 0"
 
 type Command =
-  | compare(orders: cli.File)  // list each seller's old and new badge
+  | compare(orders: cli.File)           // list each seller's old and new badge
+  | explain(orders: cli.File, Explain)  // tell each seller what held them back, and the way up
+
+data Explain {
+  seller: Text?,  // explain only this seller's score
+}
 
 Options is cli.Cli { today as "--today DATE", command as "COMMAND" }
+Explain is cli.Cli { seller as "--seller NAME" }
+
+type UnknownSeller { name: Text }
 
 // Turkey has kept to UTC+3 all year since 2016.
 fn date_in_turkey(now: Moment) -> Date { time.date(now + 3h) }
 
-fn read_sellers(file: cli.File) -> Map<Text, List<orders.Order>> {
+fn read_sellers(file: cli.File) -> Map<Text, List<Order>> {
   orders.read_by_seller(io.read_text(file.path()))
+}
+
+fn explain(sellers: Map<Text, List<Order>>, only: Text?, today: Date) -> Text {
+  if only is some(name) {
+    own_orders = sellers.get(name) else fail UnknownSeller { name }
+    return explanation.report(Standing.of(name, own_orders, today), today)
+  }
+
+  standing.ranking(sellers, today).map(each => explanation.report(each, today)).join("\n")
 }
 
 fn report(command: Command, today: Date) -> Text {
   match command {
     :compare(file) => comparison.report(standing.ranking(read_sellers(file), today), today)
+    :explain(file, choice) => explain(read_sellers(file), choice.seller, today)
   }
 }
 
@@ -45,6 +65,7 @@ fn main() -> u8 {
   output = report(options.command, today) catch e {
     return match e {
       BadFile(bad) => stop(1, bad.message)
+      UnknownSeller(unknown) => stop(1, "the file has no seller named {unknown.name}")
       UnknownYear(unknown) => {
         stop(
           1,

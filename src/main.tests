@@ -30,6 +30,51 @@ test "compare sets the old badges beside the new" with scenarios {
   })
 }
 
+test "explain tells one seller the whole story" with scenarios {
+  expected = """
+    == Çınar Kitap, on 2027-01-06 ==
+    You have bronze, with a score of 58/72 (80.5%).
+    The old system gives you bronze, with 84%.
+
+                                    Orders  Earned  Possible
+    shipped on time                     22      58        58
+    not shipped on time                  1       0         2
+    cancelled by the seller              1       0         6
+    exempt, as the courier failed        1       0         0
+    cancelled by the buyer               1       0         0
+    not due yet                          1       0         0
+    90 or more days old                  1       0         0
+    caution, the same for everyone               0         6
+    your score                                  58        72
+
+    Held back by  Why                      Was due     Days old  Points lost
+    S-1037        cancelled by the seller  2026-12-22        16            6
+    S-1013        not shipped on time      2026-11-24        44            2
+    Without the first 2 orders listed, you would have reached silver.
+    Not held against you, as the courier failed: S-1052.
+
+    23 more good orders today would earn silver, which takes 90%.
+
+    """
+
+  with_tool(() => {
+    expect run_command("explain orders.csv --today 2027-01-06 --seller 'Çınar Kitap'")
+      == CommandResult { stdout: expected }
+  })
+}
+
+test "explain tells every seller, best first" with scenarios {
+  with_tool(() => {
+    output = run_command("explain orders.csv --today 2027-01-06").stdout
+    expect output.lines().filter(line => line.starts_with("==")).join("\n") == """
+      == Ege Zeytin, on 2027-01-06 ==
+      == Çınar Kitap, on 2027-01-06 ==
+      == Yıldız Halı, on 2027-01-06 ==
+      == Işık Oyuncak, on 2027-01-06 ==
+      """
+  })
+}
+
 test "orders from after the day are left out openly, and equal scores go by name" with scenarios {
   expected = """
     Seller  Old  Old badge  Points   New  New badge  Change  Next
@@ -69,6 +114,8 @@ test "each refusal has its exit code, and prints no scores" with scenarios {
     expect run_command("compare bad.csv") == refusal(1, "seller: can't be blank, on line 2")
     expect run_command("compare late.csv --today 2031-01-06")
       == refusal(1, "the old system doesn't have the feast days of 2031, so it can't classify")
+    expect run_command("explain orders.csv --seller Ege")
+      == refusal(1, "the file has no seller named Ege")
     expect run_command("compare x") == refusal(2, `"x": no such file or folder`)
     expect run_command("compare orders.csv --today 0000-01-01").exit_code == 2
     expect run_command("--help").stdout.contains("usage")

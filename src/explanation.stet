@@ -1,0 +1,104 @@
+// What one seller is told: where the score comes from, what held it back, and the way up.
+import printf
+import time { Date }
+import unicode { Align }
+import ./badges { Badge }
+import ./faults
+import ./goal { Goal }
+import ./points { ClassifiedOrder, Verdict, window_days }
+import ./score { Score, caution }
+import ./standing { Standing }
+
+fn headline(standing: Standing, today: Date) -> Text {
+  score = standing.score
+  old_rating = standing.old_rating
+  """
+    == {printf.replace_control_chars(standing.seller)}, on {today} ==
+    You have {score.badge().title}, with a score of {score.fraction_text()} ({score.percent_text()}).
+    The old system gives you {old_rating.badge.title}, with {old_rating.percent}%.
+
+    """
+}
+
+// Its columns add up to the fraction.
+fn points_table(standing: Standing) -> Text {
+  var rows: List<List<Text>> = [["", "Orders", "Earned", "Possible"]]
+  for verdict in Verdict.all {
+    orders = standing.recent.filter(order => order.verdict() == verdict)
+    if orders.is_empty() { continue }
+    part = Score.of(orders)
+    rows.push([verdict.title, "{orders.size}", "{part.earned}", "{part.earned + part.lost}"])
+  }
+
+  for (title, count) in [
+    ("{window_days} or more days old", standing.too_old),
+    ("placed after this day", standing.not_placed_yet),
+  ] {
+    if count > 0 { rows.push([title, "{count}", "0", "0"]) }
+  }
+
+  rows.push(["caution, the same for everyone", "", "0", "{caution}"])
+  rows.push(["your score", "", "{standing.score.earned}", "{standing.score.total()}"])
+  alignments: List<Align> = [:left, :right, :right, :right]
+  unicode.format_table(rows, alignments)
+}
+
+fn fault_table(ranked: [ClassifiedOrder]) -> Text {
+  var rows: List<List<Text>> = [["Held back by", "Why", "Was due", "Days old", "Points lost"]]
+  for order in ranked {
+    rows.push([
+      order.id,
+      order.verdict().title,
+      "{order.ship_by}",
+      "{order.age_in_days}",
+      "{order.lost()}",
+    ])
+  }
+
+  alignments: List<Align> = [:left, :left, :left, :right, :right]
+  unicode.format_table(rows, alignments)
+}
+
+fn what_stood_in_the_way(score: Score, ranked: [ClassifiedOrder], badge: Badge) -> Text {
+  count = faults.count_decisive(score, ranked, badge)
+    else return "Even with no faults, you would have too few recent orders for {badge.title}.\n"
+
+  which = if count == 1 { "the first order" } else { "the first {count} orders" }
+  "Without {which} listed, you would have reached {badge.title}.\n"
+}
+
+fn held_back(standing: Standing, next: Goal?) -> Text {
+  ranked = faults.ranked(standing.recent)
+  if ranked.is_empty() { return "No order held you back.\n" }
+
+  var text = fault_table(ranked)
+  if next is some(wanted) {
+    text += what_stood_in_the_way(standing.score, ranked, wanted.badge)
+  }
+
+  text
+}
+
+fn exemptions(standing: Standing) -> Text {
+  ids = standing.recent.filter(order => order.verdict() is :exempt).map(order => order.id).sorted()
+  if ids.is_empty() { return "" }
+  "Not held against you, as the courier failed: {printf.replace_control_chars(ids.join(", "))}.\n"
+}
+
+fn way_up(next: Goal?) -> Text {
+  wanted = next else return "There's no higher badge.\n"
+  orders = wanted.good_orders.with_noun("more good order", "more good orders")
+  "{orders} today would earn {wanted.badge.title}, which takes {wanted.badge.percent}%.\n"
+}
+
+pub fn report(standing: Standing, today: Date) -> Text {
+  next = goal.next_goal(standing.score)
+  paragraphs = [
+    headline(standing, today),
+    points_table(standing),
+    held_back(standing, next) + exemptions(standing),
+    way_up(next),
+  ]
+
+  paragraphs.join("\n")
+}
