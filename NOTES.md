@@ -15,3 +15,16 @@ SPEC.md gives no numbers and no file format, so all of them were chosen here. Th
 5. Every point that I lost is put down to a named order, and no other order is blamed.
 6. A handful of orders can't win a badge.
 7. My orders are classified just as the old system classifies them.
+
+## Other rules that a user would notice
+- An order is due by the end of the working day after work can begin. That's the day it's placed, if that's a working day and it's before 15:00, and otherwise the next working day. Working days are Monday to Friday, less national holidays and feasts.
+- An unshipped order is late as soon as its last day has passed, even if the buyer then cancels it. One that the buyer cancels after shipping is judged by its shipping. A seller's cancellation counts even after shipping.
+- If a recent order's deadline falls in a year whose feast days aren't in legacy/seller_rating.py, the run is refused. Add the year to `FEASTS`.
+- An order's age counts calendar days from the day it was placed.
+- Shipping or cancelling that's dated after the day hasn't happened yet. Orders placed after it are left out, and both commands say how many. A courier's failure has no date, so it always applies.
+- One bad row refuses the whole file: an event before its order was placed, half of a cancellation, a time with a zone, or an id that its seller has already used. Two sellers may share an id.
+- A date with no time means midnight. Blank rows and extra columns are ignored.
+- Sellers are told apart by their exact text, less surrounding spaces, so "Işık" and "ışık" are two sellers.
+- Sellers are listed by score, best first, and then by the bytes of their names. Faults are listed costliest first, then newest first, and then by id.
+- Fractions aren't reduced, so that both numbers can be traced to orders.
+- The number of good orders holds for that day alone, since orders age and fall due overnight.
