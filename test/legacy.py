@@ -3,12 +3,13 @@
 
 import sys
 import unittest
-from datetime import date, datetime
+from datetime import date, datetime, time
 from pathlib import Path
 
 sys.dont_write_bytecode = True
 sys.path.insert(0, str(Path(__file__).resolve().parent.parent / "legacy"))
-from seller_rating import Order, UnknownYear, classify, rate, ship_by
+import plain_rules
+from seller_rating import FEASTS, Order, UnknownYear, classify, is_working_day, rate, ship_by
 
 at = datetime.fromisoformat
 TODAY = date(2026, 12, 18)
@@ -19,7 +20,38 @@ def order(shipped=None, cancelled=None, by=None, placed="2026-12-14 10:00"):
     return Order(at(placed), shipped and at(shipped), cancelled and at(cancelled), by)
 
 
+def hijri_date(year, month, day):
+    """A day of the arithmetical Islamic calendar, which stays within a day of the one that Turkey keeps."""
+    days_before = 354 * (year - 1) + (11 * year + 3) // 30 + 29 * (month - 1) + month // 2 + day - 1
+    return date.fromordinal(date(622, 7, 19).toordinal() + days_before)
+
+
+class Calendar(unittest.TestCase):
+    def test_every_day_of_the_known_years(self):
+        self.assertEqual(sorted(FEASTS), list(plain_rules.KNOWN_YEARS))
+        working_days = set(filter(is_working_day, plain_rules.KNOWN_DAYS))
+        self.assertEqual(working_days, set(plain_rules.WORKING_DAYS))
+
+    def test_the_feasts_follow_the_moon(self):
+        """This needs no list of dates, so it also catches a wrong one that was copied into both."""
+        # Ramazan Bayramı begins on 1 Şevval, the 10th month, and Kurban Bayramı on 10 Zilhicce, the 12th.
+        by_the_moon = [hijri_date(year, *day) for year in range(1400, 1500) for day in [(10, 1), (12, 10)]]
+        for year, listed in FEASTS.items():
+            expected = [day for day in by_the_moon if day.year == year]
+            for first_day, estimate in zip(listed, expected, strict=True):
+                self.assertLessEqual(abs((first_day - estimate).days), 1, first_day)
+
+
 class Deadlines(unittest.TestCase):
+    def test_every_day_on_both_sides_of_the_cutoff(self):
+        for day in plain_rules.KNOWN_DAYS:
+            for hour in [time(0), time(14, 59, 59, 999_000), time(15), time(23, 59, 59, 999_000)]:
+                placed = datetime.combine(day, hour)
+                if due := plain_rules.due(placed):
+                    self.assertEqual(ship_by(placed), due, placed)
+                else:
+                    self.assertRaises(UnknownYear, ship_by, placed)
+
     def test_cutoff_weekends_and_holidays(self):
         for placed, due in [
             ("2026-12-14 14:59:59", "2026-12-15"),
@@ -35,7 +67,7 @@ class Deadlines(unittest.TestCase):
                 self.assertEqual(ship_by(at(placed)), date.fromisoformat(due))
 
     def test_a_year_without_feast_days_is_refused(self):
-        for placed, year in [("2030-12-31 09:00", 2031), ("9999-12-31 23:00", 9999)]:
+        for placed, year in [("2023-12-31 23:00", 2023), ("2030-12-31 09:00", 2031), ("9999-12-31 23:00", 9999)]:
             with self.assertRaises(UnknownYear) as caught:
                 ship_by(at(placed))
             self.assertEqual(caught.exception.year, year)
