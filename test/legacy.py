@@ -3,7 +3,8 @@
 
 import sys
 import unittest
-from datetime import date, datetime, time
+from datetime import date, datetime, time, timedelta
+from itertools import product
 from pathlib import Path
 
 sys.dont_write_bytecode = True
@@ -90,6 +91,18 @@ class Classes(unittest.TestCase):
             with self.subTest(given):
                 self.assertEqual(classify(given, TODAY), outcome)
 
+    def test_every_history_around_a_deadline_on_every_day(self):
+        for day, hour in product(plain_rules.KNOWN_DAYS, [time(9), time(15)]):
+            placed = datetime.combine(day, hour)
+            if not (due := plain_rules.due(placed)):
+                continue
+            overdue = datetime.combine(due + timedelta(days=1), time(0))
+            moments = [placed, overdue - timedelta(milliseconds=1), overdue]
+            cancellations = [(None, None), *product(moments, ["buyer", "seller"])]
+            for shipped, cancellation, now in product([None, *moments], cancellations, moments):
+                given, today = Order(placed, shipped, *cancellation), now.date()
+                self.assertEqual(classify(given, today), plain_rules.outcome(given, today), (given, today))
+
     def test_later_events_have_not_happened_yet(self):
         given = order("2026-12-15 09:00", "2026-12-16 09:00", "seller")
         outcomes = [classify(given, date(2026, 12, day)) for day in (14, 15, 16)]
@@ -111,6 +124,13 @@ class Scores(unittest.TestCase):
             orders += [order(None, "2026-12-14 11:00", "seller")] * cancelled
             with self.subTest((on_time, late, cancelled)):
                 self.assertEqual(rate(orders, TODAY), rating)
+
+    def test_every_small_mix_of_orders(self):
+        kinds = [order("2026-12-14 11:00"), order(), order(None, "2026-12-14 11:00", "seller")]
+        uncounted = [order(None, "2026-12-14 11:00", "buyer"), order(placed="2026-12-18 10:00")]
+        for counts in product(range(61), range(13), range(5)):
+            orders = [kind for kind, count in zip(kinds, counts) for _ in range(count)] + uncounted
+            self.assertEqual(rate(orders, TODAY), plain_rules.old_rating(orders, TODAY), counts)
 
     def test_only_the_last_90_days_count(self):
         for placed, score in [("2026-09-20", 50), ("2026-09-19", 100), ("2026-12-19", 100)]:

@@ -1,7 +1,7 @@
 #!/usr/bin/env python3
 """Checks the built program, $PROGRAM, against a plain model, on a generated marketplace.
 
-The model follows README.md, and takes its classification straight from the old module. It finds the
+The model follows README.md, and shares no code with the program or the old module. It finds the
 way to the next badge by adding one order at a time. The argument is the number of sellers.
 """
 
@@ -14,12 +14,9 @@ import sys
 from collections import namedtuple
 from datetime import date, datetime, time, timedelta
 from fractions import Fraction
-from pathlib import Path
 
 sys.dont_write_bytecode = True
-sys.path.insert(0, str(Path(__file__).resolve().parent.parent / "legacy"))
-import seller_rating
-from seller_rating import Order
+import plain_rules
 
 # The window before this day has a new year and a feast in it.
 TODAY = date(2027, 3, 16)
@@ -28,6 +25,7 @@ BARS = {"no badge": 0, "bronze": 80, "silver": 90, "gold": 95}
 RANKS = list(BARS)
 COLUMNS = "order_id seller placed_at shipped_at cancelled_at cancelled_by courier_failed".split()
 
+Order = namedtuple("Order", "placed_at shipped_at cancelled_at cancelled_by", defaults=[None] * 3)
 Row = namedtuple("Row", "id order courier_failed")
 GOOD = Order(MORNING, MORNING)
 rng = random.Random(1)
@@ -51,7 +49,7 @@ def points(row):
     """What an order earns and loses."""
     age = (TODAY - row.order.placed_at.date()).days
     weight = 3 - age // 30 if 0 <= age < 90 else 0
-    outcome = seller_rating.classify(row.order, TODAY)
+    outcome = plain_rules.outcome(row.order, TODAY)
     cost = 0 if row.courier_failed else {"late": 1, "seller_cancelled": 2}.get(outcome, 0)
     return weight * (outcome == "on_time"), weight * cost
 
@@ -66,7 +64,7 @@ def badge(earned, total):
 
 
 def expected_cells(rows):
-    old_score, old_badge = seller_rating.rate([row.order for row in rows], TODAY)
+    old_score, old_badge = plain_rules.old_rating([row.order for row in rows], TODAY)
     old_badge = old_badge or "no badge"
     earned, total = fraction(rows)
     now = badge(earned, total)

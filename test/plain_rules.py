@@ -1,10 +1,12 @@
-"""The old system's rules, written again from NOTES.md, for the scripts beside this to check against.
+"""The old system's rules, written again from NOTES.md and README.md, for the scripts here to check against.
 
 It mustn't import the old module or share its tables, or one slip would change both.
 """
 
 from bisect import bisect_left
+from collections import Counter
 from datetime import date, timedelta
+from fractions import Fraction
 
 ONE_DAY = timedelta(days=1)
 
@@ -52,3 +54,27 @@ def due(placed_at):
     earliest = placed_at.date() if placed_at.hour < 15 else placed_at.date() + ONE_DAY
     second = bisect_left(WORKING_DAYS, earliest) + 1
     return WORKING_DAYS[second] if second < len(WORKING_DAYS) else None
+
+
+def outcome(order, today):
+    """Replays what has happened to an order, and judges it by the first thing that did."""
+    events = [(order.shipped_at, "shipped"), (order.cancelled_at, order.cancelled_by)]
+    # The sort is stable, so shipping comes first in a tie.
+    history = sorted(((at, what) for at, what in events if at and at.date() <= today), key=lambda event: event[0])
+    if any(what == "seller" for _, what in history):
+        return "seller_cancelled"
+    day, what = (history[0][0].date(), history[0][1]) if history else (today, "nothing")
+    if day > due(order.placed_at):
+        return "late"
+    return {"shipped": "on_time", "buyer": "buyer_cancelled", "nothing": "pending"}[what]
+
+
+def old_rating(orders, today):
+    """The old percentage and badge. As in Python, a half is rounded to the even side."""
+    first_day = today - 89 * ONE_DAY
+    counts = Counter(outcome(order, today) for order in orders if first_day <= order.placed_at.date() <= today)
+    due_to_ship = counts["on_time"] + counts["late"]
+    prompt = round(Fraction(100 * counts["on_time"], due_to_ship or 1))
+    cancelled = round(Fraction(100 * counts["seller_cancelled"], due_to_ship + counts["seller_cancelled"] or 1))
+    score = max(prompt - 2 * cancelled, 0)
+    return score, "gold" if score >= 95 else "silver" if score >= 90 else "bronze" if score >= 80 else None
