@@ -2,7 +2,8 @@
 """Checks the built program, $PROGRAM, against a plain model, on a generated marketplace.
 
 The model follows README.md, and shares no code with the program or the old module. It finds the
-way to the next badge by adding one order at a time. The argument is the number of sellers.
+way to the next badge by adding one order at a time. The argument is the number of sellers on the
+first day, and each of the others has a quarter as many.
 """
 
 import csv
@@ -18,21 +19,24 @@ from fractions import Fraction
 sys.dont_write_bytecode = True
 import plain_rules
 
-# The window before this day has a new year and a feast in it.
-TODAY = date(2027, 3, 16)
-MORNING = datetime.combine(TODAY, time(9))
+DAYS = [
+    date(2027, 3, 16),  # a Tuesday, with a new year and a feast in the 90 days before it
+    date(2026, 10, 29),  # Republic Day
+    date(2027, 1, 9),  # a Saturday
+    date(2027, 5, 18),  # in Kurban Bayramı
+    date(2028, 2, 29),  # a leap day, and the first after Ramazan Bayramı
+]
 BARS = {"no badge": 0, "bronze": 80, "silver": 90, "gold": 95}
 RANKS = list(BARS)
 COLUMNS = "order_id seller placed_at shipped_at cancelled_at cancelled_by courier_failed".split()
 
 Order = namedtuple("Order", "placed_at shipped_at cancelled_at cancelled_by", defaults=[None] * 3)
 Row = namedtuple("Row", "id order courier_failed")
-GOOD = Order(MORNING, MORNING)
 rng = random.Random(1)
 
 
-def random_row(id, fault_rate):
-    placed = MORNING - timedelta(minutes=rng.randrange(-2 * 1440, 95 * 1440))
+def random_row(id, fault_rate, today):
+    placed = datetime.combine(today, time(9)) - timedelta(minutes=rng.randrange(-2 * 1440, 95 * 1440))
     if rng.random() >= fault_rate:
         return Row(id, Order(placed, placed + timedelta(hours=rng.randrange(24))), rng.random() < 0.05)
     shipped, cancelled = (rng.choice([None, placed + timedelta(hours=rng.randrange(200))]) for _ in range(2))
@@ -40,22 +44,28 @@ def random_row(id, fault_rate):
     return Row(id, Order(placed, shipped, cancelled, party), rng.random() < 0.3)
 
 
-def random_seller():
+def good_row(id, today):
+    """An order that's placed and shipped today, at any time."""
+    placed, shipped = sorted(datetime.combine(today, time(rng.randrange(24), rng.randrange(60))) for _ in range(2))
+    return Row(id, Order(placed, shipped), rng.random() < 0.05)
+
+
+def random_seller(today):
     fault_rate = rng.choice([0, 0.03, 0.1, 0.3, 1])
-    return [random_row(f"S-{n}", fault_rate) for n in range(rng.randint(1, rng.choice([10, 60, 400])))]
+    return [random_row(f"S-{n}", fault_rate, today) for n in range(rng.randint(1, rng.choice([10, 60, 400])))]
 
 
-def points(row):
+def points(row, today):
     """What an order earns and loses."""
-    age = (TODAY - row.order.placed_at.date()).days
+    age = (today - row.order.placed_at.date()).days
     weight = 3 - age // 30 if 0 <= age < 90 else 0
-    outcome = plain_rules.outcome(row.order, TODAY)
+    outcome = plain_rules.outcome(row.order, today)
     cost = 0 if row.courier_failed else {"late": 1, "seller_cancelled": 2}.get(outcome, 0)
     return weight * (outcome == "on_time"), weight * cost
 
 
-def fraction(rows):
-    earned, lost = map(sum, zip(*map(points, rows)))
+def fraction(rows, today):
+    earned, lost = map(sum, zip(*(points(row, today) for row in rows)))
     return earned, earned + lost + 6
 
 
@@ -63,10 +73,10 @@ def badge(earned, total):
     return [name for name, bar in BARS.items() if Fraction(earned, total) >= Fraction(bar, 100)][-1]
 
 
-def expected_cells(rows):
-    old_score, old_badge = plain_rules.old_rating([row.order for row in rows], TODAY)
+def expected_cells(rows, today):
+    old_score, old_badge = plain_rules.old_rating([row.order for row in rows], today)
     old_badge = old_badge or "no badge"
-    earned, total = fraction(rows)
+    earned, total = fraction(rows, today)
     now = badge(earned, total)
     change = "same" if now == old_badge else "up" if BARS[now] > BARS[old_badge] else "down"
     way_up = "-"
@@ -79,7 +89,7 @@ def expected_cells(rows):
     return [f"{old_score}%", old_badge, f"{earned}/{total}", shown, now, change, way_up]
 
 
-def run(command, sellers):
+def run(command, sellers, today):
     lines = [
         [id, name, order.placed_at, order.shipped_at, order.cancelled_at, order.cancelled_by, courier_failed]
         for name, rows in sellers.items()
@@ -88,66 +98,88 @@ def run(command, sellers):
     rng.shuffle(lines)
     with open("orders.csv", "w", newline="", encoding="utf-8") as file:
         csv.writer(file).writerows([COLUMNS, *lines])
-    arguments = [os.environ["PROGRAM"], command, "orders.csv", "--today", str(TODAY)]
+    arguments = [os.environ["PROGRAM"], command, "orders.csv", "--today", str(today)]
     return subprocess.check_output(arguments, encoding="utf-8")
 
 
-def compare(sellers):
-    table = run("compare", sellers).split("\n\n")[0].splitlines()[1:]
+def compare(sellers, today):
+    table = run("compare", sellers, today).split("\n\n")[0].splitlines()[1:]
     return {name: cells for name, *cells in (re.split("  +", line) for line in table)}
 
 
-def check_comparison(sellers, table):
-    assert list(table) == sorted(sellers, key=lambda name: (-Fraction(*fraction(sellers[name])), name))
+def check_comparison(sellers, table, today):
+    assert list(table) == sorted(sellers, key=lambda name: (-Fraction(*fraction(sellers[name], today)), name))
     for name, rows in sellers.items():
-        assert table[name] == expected_cells(rows), (name, table[name], expected_cells(rows))
+        assert table[name] == expected_cells(rows, today), (name, table[name], expected_cells(rows, today))
     assert {cells[4] for cells in table.values()} == set(BARS), "the sample should reach every badge"
 
 
-def check_named_orders(sellers):
-    letters = re.split(r"^== (.*), on .* ==$", run("explain", sellers), flags=re.M)[1:]
+def check_named_orders(sellers, today):
+    letters = re.split(r"^== (.*), on .* ==$", run("explain", sellers, today), flags=re.M)[1:]
     assert sorted(letters[::2]) == sorted(sellers)
     for name, letter in zip(letters[::2], letters[1::2]):
         named = [(id, int(lost)) for id, lost in re.findall(r"^(S-\d+) .* (\d+)$", letter, re.M)]
-        faults = [(row.id, lost) for row in sellers[name] if (lost := points(row)[1])]
+        faults = [(row.id, lost) for row in sellers[name] if (lost := points(row, today)[1])]
         assert sorted(named) == sorted(faults), letter
 
         # Taking out the orders that are said to stand in the way lifts the badge. One fewer doesn't.
         if said := re.search(r"Without the first (\d*) ?orders? listed", letter):
-            count, (earned, total) = int(said[1] or 1), fraction(sellers[name])
+            count, (earned, total) = int(said[1] or 1), fraction(sellers[name], today)
             fewer, enough = (badge(earned, total - sum(lost for _, lost in named[:n])) for n in (count - 1, count))
             assert fewer == badge(earned, total) != enough, letter
 
 
-def check_the_promise(sellers, table):
+def check_the_promise(sellers, table, today):
     """Adds the printed number of good orders to the file, and then one fewer."""
     goals = {name: re.match(r"(\w+) in ([\d,]+)", cells[6]) for name, cells in table.items()}
     goals = {name: (goal[1], int(goal[2].replace(",", ""))) for name, goal in goals.items() if goal}
     for short_by in (0, 1):
-        after = compare({
-            name: sellers[name] + [Row(f"N-{n}", GOOD, False) for n in range(count - short_by)]
+        longer = {
+            name: sellers[name] + [good_row(f"N-{n}", today) for n in range(count - short_by)]
             for name, (_, count) in goals.items()
-        })
+        }
+        after = compare(longer, today)
         for name, (promised, _) in goals.items():
             assert after[name][4] == RANKS[RANKS.index(promised) - short_by], (name, after[name])
 
 
-def check_exempt_orders(sellers, table):
-    placed = MORNING - timedelta(days=20)
+def check_exempt_orders(sellers, table, today):
+    placed = datetime.combine(today, time(9)) - timedelta(days=20)
     exempt = [Row("X-1", Order(placed), True), Row("X-2", Order(placed, None, placed, "seller"), True)]
-    after = compare({name: rows + exempt * rng.randrange(2) for name, rows in sellers.items()})
+    after = compare({name: rows + exempt * rng.randrange(2) for name, rows in sellers.items()}, today)
     for name, cells in table.items():
         assert after[name][2:5] == cells[2:5] and after[name][6] == cells[6], name
 
 
+def check_faultless_orders(sellers, table, today):
+    """Adds an order of any age that's prompt, withdrawn in time or not due yet."""
+
+    def faultless():
+        row = random_row("F-1", rng.choice([0, 1]), today)
+        is_fault = plain_rules.outcome(row.order, today) in ("late", "seller_cancelled")
+        return faultless() if is_fault else row
+
+    after = compare({name: rows + [faultless()] for name, rows in sellers.items()}, today)
+    for name, cells in table.items():
+        assert Fraction(after[name][2]) >= Fraction(cells[2]), name
+
+
+def check_day(today, count):
+    print(f"checking {today}", flush=True)
+    sellers = {f'Şen, "{n}"': random_seller(today) for n in range(count)}
+    table = compare(sellers, today)
+    check_comparison(sellers, table, today)
+    check_named_orders(sellers, today)
+    check_the_promise(sellers, table, today)
+    check_exempt_orders(sellers, table, today)
+    check_faultless_orders(sellers, table, today)
+
+
 def main():
     count = int(sys.argv[1]) if sys.argv[1:] else 400
-    sellers = {f'Şen, "{n}"': random_seller() for n in range(count)}
-    table = compare(sellers)
-    check_comparison(sellers, table)
-    check_named_orders(sellers)
-    check_the_promise(sellers, table)
-    check_exempt_orders(sellers, table)
+    check_day(DAYS[0], count)
+    for today in DAYS[1:]:
+        check_day(today, count // 4)
 
 
 main()
