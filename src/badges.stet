@@ -13,3 +13,11 @@ pub table Badge.next(self) -> Badge? {
   :silver   => :gold
   :gold     => none
 }
+
+// The next badge is a better one, and none is skipped.
+claim every badge: Badge {
+  every other: Badge {
+    (other.percent > badge.percent)
+      == (badge.next() is some(next) and other.percent >= next.percent)
+  }
+}

@@ -16,7 +16,11 @@ pub data Order {
 }
 
 // This is negative for an order that's placed after today.
-pub fn Order.age_in_days(self, today: Date) -> Int { time.days_between(@placed_at.date, today) }
+pub fn Order.age_in_days(self, today: Date) -> Int {
+  claim result == today.day_number() - @placed_at.date.day_number()
+
+  time.days_between(@placed_at.date, today)
+}
 
 pub data BadFile { message: Text }
 

@@ -20,6 +20,7 @@ pub table weight(age_in_days: Int) -> Int {
 }
 
 claim every age: Int { (weight(age) > 0) == (0 <= age < window_days) }
+claim every age in 0..90 { weight(age) == 3 - age / 30 }
 
 // The numbers are points for each unit of an order's weight.
 pub table Verdict | earns: Int | loses: Int | title: Str {
@@ -54,6 +55,10 @@ pub fn ClassifiedOrder.lost(self) -> Int {
   claim result >= 0
   claim (result > 0)
     == (@outcome is :late | :seller_cancelled and not @courier_failed and 0 <= @age_in_days < 90)
+
+  claim if result > 0 {
+    result == weight(@age_in_days) * if @outcome is :seller_cancelled { 2 } else { 1 }
+  }
 
   @verdict().loses * weight(@age_in_days)
 }

@@ -29,6 +29,11 @@ pub fn Score.badge(self) -> Badge {
       == (100 * @earned >= badge.percent * (@earned + @lost + caution))
   }
 
+  // These are README.md's numbers, so a slip in the bars or the caution can't change both sides.
+  claim (result is :gold) == (@earned >= 19 * (@lost + 6))
+  claim (result is :gold | :silver) == (@earned >= 9 * (@lost + 6))
+  claim (result is not :no_badge) == (@earned >= 4 * (@lost + 6))
+
   if @reaches(:gold) { return :gold }
   if @reaches(:silver) { return :silver }
   if @reaches(:bronze) { :bronze } else { :no_badge }
