@@ -15,6 +15,12 @@ pub data UnknownYear { year: Int }
 pub port OldSystem {
   classify(orders: [Order], today: Date) readonly -> List<Classification> fails UnknownYear
     guarded claim if succeeds { result.size == orders.size }
+    // The promise of a badge rests on this, whatever kind of day it is.
+    guarded claim if succeeds {
+      every at, order in orders {
+        if order.is_placed_and_shipped_on(today) { result[at].outcome is :on_time }
+      }
+    }
 
   // Takes all of one seller's orders, and chooses the recent ones itself.
   rate(orders: [Order], today: Date) readonly -> OldRating fails UnknownYear

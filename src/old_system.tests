@@ -24,6 +24,18 @@ test "each outcome comes back, in order, with its deadline" {
   ]
 }
 
+// The proofs in rules.stet suppose this.
+test "an order's answer doesn't depend on the others, or on its courier" {
+  given = orders_of(one_of_each)
+  today = day("2026-12-18")
+  answers = OldSystem.classify(given, today)
+  expect OldSystem.classify(given.reversed(), today) == answers.reversed()
+  for at, order in given {
+    alone = Order { ..order, courier_failed: each(false, true) }
+    expect OldSystem.classify([alone], today) == [answers[at]]
+  }
+}
+
 test "the old rating comes back, with or without a badge" {
   given = orders_of(one_of_each)
   today = day("2026-12-18")

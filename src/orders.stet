@@ -22,6 +22,11 @@ pub fn Order.age_in_days(self, today: Date) -> Int {
   time.days_between(@placed_at.date, today)
 }
 
+// This is the good order that a seller is promised a badge for.
+pub fn Order.is_placed_and_shipped_on(self, day: Date) -> Bool {
+  @placed_at.date == day and @shipped_at?.date == day and @cancellation is none
+}
+
 pub data BadFile { message: Text }
 
 type Name = Text where not it.is_empty(), "can't be blank"

@@ -56,7 +56,7 @@ pub fn Score.fraction_text(self) -> Text { "{@earned}/{@total()}" }
 
 pub fn Score.percent_text(self) -> Text { "{@per_mille() / 10}.{@per_mille() % 10}%" }
 
-spec fn is_no_worse(after: Score, before: Score) -> Bool {
+pub spec fn is_no_worse(after: Score, before: Score) -> Bool {
   after.earned * (before.earned + before.lost + caution)
     >= before.earned * (after.earned + after.lost + caution)
 }

@@ -28,6 +28,7 @@ pub spec fn Standing.is_of(self, seller: Str, orders: [Order], today: Date) -> B
       @recent[at].id == order.id
         and @recent[at].age_in_days == order.age_in_days(today)
         and @recent[at].courier_failed == order.courier_failed
+        and (if order.is_placed_and_shipped_on(today) { @recent[at].outcome is :on_time })
     })
     and @score.earned == @recent.sum(order => order.earned())
     and @score.lost == @recent.sum(order => order.lost())
