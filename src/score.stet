@@ -6,7 +6,9 @@ import ./points { ClassifiedOrder }
 // hardly matters beside hundreds.
 pub const caution = 6
 
-pub type Points = Int where it >= 0
+// A list has room for 2^48 orders, and none is worth more than 6 points. So this rules out no
+// seller, and shows that comparing scores can't overflow.
+pub type Points = Int where 0 <= it <= 6 * (1 << 48)
 
 // The fraction is earned / total().
 pub data Score { earned: Points, lost: Points }
@@ -40,6 +42,8 @@ pub fn Score.badge(self) -> Badge {
 }
 
 pub fn Score.is_above(self, other: Score) -> Bool {
+  claim result == not is_no_worse(other, self)
+
   i128(@earned) * other.total() > i128(other.earned) * @total()
 }
 
@@ -59,6 +63,10 @@ pub fn Score.percent_text(self) -> Text { "{@per_mille() / 10}.{@per_mille() % 1
 pub spec fn is_no_worse(after: Score, before: Score) -> Bool {
   after.earned * (before.earned + before.lost + caution)
     >= before.earned * (after.earned + after.lost + caution)
+}
+
+pub proof fn no_worse_is_transitive(a: Score, b: Score, c: Score) {
+  claim if is_no_worse(a, b) and is_no_worse(b, c) { is_no_worse(a, c) }
 }
 
 // In these rules, `after` is `before` with one more order, which may be anywhere in the list.

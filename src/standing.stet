@@ -3,7 +3,7 @@ import time { Date }
 import ./old_system { OldRating, OldSystem }
 import ./orders { Order }
 import ./points { ClassifiedOrder, window_days }
-import ./score { Score }
+import ./score { Score, is_no_worse }
 
 pub data Standing {
   seller: Text,
@@ -36,29 +36,26 @@ pub spec fn Standing.is_of(self, seller: Str, orders: [Order], today: Date) -> B
     and @recent.size + @too_old + @not_placed_yet == orders.size
 }
 
+// True if the outcomes, the deadlines and the old rating are what the old system said of these
+// orders.
+pub spec fn Standing.has_old_answers(self, orders: [Order], today: Date) -> Bool {
+  (any OldSystem.classify(asked, day) returned answers {
+    asked == recent_of(orders, today)
+      and day == today
+      and answers.size == @recent.size
+      and every at, answer in answers {
+        @recent[at].outcome == answer.outcome and @recent[at].ship_by == answer.ship_by
+      }
+  })
+    and any OldSystem.rate(asked, day) returned rating {
+      asked == orders and day == today and rating == @old_rating
+    }
+}
+
 pub fn Standing.of(seller: Str, orders: [Order], today: Date) -> Standing {
   claim if succeeds { result.score == Score.of(result.recent) }
   claim if succeeds { result.is_of(seller, orders, today) }
-
-  // The outcomes, the deadlines and the old rating are the old system's answers about those orders.
-  claim if succeeds {
-    any OldSystem.classify(asked, day) returned answers {
-      asked == recent_of(orders, today)
-        and day == today
-        and answers.size == result.recent.size
-        and every at, answer in answers {
-          result.recent[at].outcome == answer.outcome
-            and result.recent[at].ship_by == answer.ship_by
-        }
-    }
-  }
-
-  claim if succeeds {
-    any OldSystem.rate(asked, day) returned rating {
-      asked == orders and day == today and rating == result.old_rating
-    }
-  }
-
+  claim if succeeds { result.has_old_answers(orders, today) }
   claim fails == (OldSystem.classify failed or OldSystem.rate failed)
 
   // The others have no weight, and may be from a year that the old system can't classify.
@@ -91,10 +88,56 @@ fn Standing.ranks_before(self, other: Standing) -> Bool {
   not other.score.is_above(@score) and @seller < other.seller
 }
 
+proof fn ranks_are_an_order(standings: [Standing]) {
+  claim is_strict_weak_order(standings, (a, b) => a.ranks_before(b))
+
+  prove every a in standings {
+    every b in standings {
+      every c in standings {
+        not a.ranks_before(c) or a.ranks_before(b) or b.ranks_before(c)
+      }
+    }
+  } by {
+    ranks_are_transitive(a, b, c)
+  }
+}
+
+proof fn ranks_are_transitive(a: Standing, b: Standing, c: Standing) {
+  claim not a.ranks_before(c) or a.ranks_before(b) or b.ranks_before(c)
+
+  score.no_worse_is_transitive(c.score, b.score, a.score)
+  score.no_worse_is_transitive(a.score, c.score, b.score)
+  score.no_worse_is_transitive(b.score, a.score, c.score)
+}
+
+// True if each seller has exactly one standing, made from their own orders, and nobody else has
+// one.
+pub spec fn covers(standings: [Standing], sellers: Map<Text, List<Order>>, today: Date) -> Bool {
+  is_permutation(standings.map(each => each.seller), sellers.keys()) and every each in standings {
+    sellers.get(each.seller) is some(orders) and each.is_of(each.seller, orders, today)
+  }
+}
+
 // Returns every seller's standing, with the best score first.
 pub fn ranking(sellers: Map<Text, List<Order>>, today: Date) -> List<Standing> {
+  claim if succeeds { covers(result, sellers, today) }
+  claim if succeeds {
+    every each in result {
+      sellers.get(each.seller) is some(orders) and each.has_old_answers(orders, today)
+    }
+  }
+
+  claim fails == (OldSystem.classify failed or OldSystem.rate failed)
+  claim if succeeds {
+    every at in 1..result.size { is_no_worse(result[at - 1].score, result[at].score) }
+  }
+
   var standings = List<Standing>()
   for seller, orders in sellers { standings.push(Standing.of(seller, orders, today)) }
+  prove is_strict_weak_order(standings, (a, b) => a.ranks_before(b)) by {
+    ranks_are_an_order(standings)
+  }
+
   standings.sort_with((a, b) => a.ranks_before(b))
   standings
 }
