@@ -45,6 +45,11 @@ fn summary(standings: [Standing], today: Date) -> Text {
 }
 
 pub fn report(standings: [Standing], today: Date) -> Text {
+  // Below the heading, each standing has one row.
+  claim before unicode.format_table(table, _) {
+    table.size == standings.size + 1 and every at, each in standings { table[at + 1] == row(each) }
+  }
+
   var rows: List<List<Text>> = [
     ["Seller", "Old", "Old badge", "Points", "New", "New badge", "Change", "Next"],
   ]

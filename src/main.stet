@@ -36,16 +36,45 @@ type UnknownSeller { name: Text }
 fn date_in_turkey(now: Moment) -> Date { time.date(now + 3h) }
 
 fn read_sellers(file: cli.File) -> Map<Text, List<Order>> {
+  claim if succeeds {
+    any io.read_text(path, _) returned text {
+      path == file.path() and orders.is_read_from(result, text)
+    }
+  }
+
   orders.read_by_seller(io.read_text(file.path()))
 }
 
 fn explain(sellers: Map<Text, List<Order>>, only: Text?, today: Date) -> Text {
+  // Each seller who is asked for gets one letter.
+  claim if succeeds {
+    explanation.report.calls.size == if only is none { sellers.size } else { 1 }
+  }
+
+  claim if succeeds {
+    every seller, _ in sellers {
+      (only is some(name) and name != seller)
+        or any explanation.report(told, _) returned _ { told.seller == seller }
+    }
+  }
+
   if only is some(name) {
     own_orders = sellers.get(name) else fail UnknownSeller { name }
     return explanation.report(Standing.of(name, own_orders, today), today)
   }
 
-  standing.ranking(sellers, today).map(each => explanation.report(each, today)).join("\n")
+  standings = standing.ranking(sellers, today)
+  prove every seller, _ in sellers { standings.map(each => each.seller).has(seller) }
+  prove every seller, _ in sellers {
+    any each in standings { each.seller == seller }
+  }
+
+  letters = standings.map(each => explanation.report(each, today))
+  prove every each in standings {
+    any explanation.report(told, _) returned _ { told.seller == each.seller }
+  }
+
+  letters.join("\n")
 }
 
 fn report(command: Command, today: Date) -> Text {
@@ -57,6 +86,22 @@ fn report(command: Command, today: Date) -> Text {
 
 fn stop(exit_code: u8, message: Str) -> u8 {
   io.report(exit_code, "seller-badges: {system.unquoted_line(message)}")
+}
+
+spec fn is_from_the_file(shown: Standing, today: Date) -> Bool {
+  any read_sellers(_) returned sellers {
+    sellers.get(shown.seller) is some(own)
+      and shown.is_of(shown.seller, own, today)
+      and shown.has_old_answers(own, today)
+  }
+}
+
+// Whatever a command shows of a seller is made from that seller's orders in the file.
+claim before explanation.report(shown, today) { is_from_the_file(shown, today) }
+
+claim before comparison.report(all_shown, today) {
+  (any read_sellers(_) returned sellers { standing.covers(all_shown, sellers, today) })
+    and every shown in all_shown { is_from_the_file(shown, today) }
 }
 
 fn main() -> u8 {
