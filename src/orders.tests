@@ -35,6 +35,35 @@ test "a Turkish spreadsheet's export reads the same" {
   expect read_by_seller(exported) == read_by_seller(sample)
 }
 
+test "columns are found by name, others are ignored, and a bare date means midnight" {
+  text = """
+    note, seller ,courier_failed,cancelled_by,cancelled_at,shipped_at,placed_at,order_id
+    "a gift,
+    wrapped",a,no,buyer,2026-12-16,2026-12-15,2026-12-14,7
+    """
+
+  expect read_by_seller(text)["a"] == [
+    Order {
+      id: "7",
+      placed_at: local("2026-12-14 00:00"),
+      shipped_at: local("2026-12-15 00:00"),
+      cancellation: Cancellation { at: local("2026-12-16 00:00"), party: :buyer },
+      courier_failed: false,
+    },
+  ]
+}
+
+test "an empty line is ignored, and so is a row whose cells are all blank" {
+  blank = each("", ",,,,,,", " , , , , , , ")
+  row = "1,a,2026-12-14 10:00,,,,\n"
+  expect read_by_seller("{header}{blank}\n{row}{blank}\n") == read_by_seller(header + row)
+}
+
+test "an id can't be counted twice by padding it, or by putting other rows between" {
+  rows = "1,a,2026-12-14,,,,\n1,b,2026-12-14,,,,\n2,a,2026-12-14,,,,\n 1 , a ,2026-12-15,,,,\n"
+  expect problem(header + rows) == "order 1 of line 2 is repeated, on line 5"
+}
+
 test "the header has to name every column, even with no orders below it" {
   expect read_by_seller(header).is_empty()
   expect problem("") == "there's no column order_id"
@@ -53,6 +82,8 @@ test "a bad row is refused, with its line" {
     ("2, ,2026-12-14 10:00,,,,", "seller: can't be blank"),
     ("2,a,2026-12-14 10:00,,,,maybe", "courier_failed: must be true or false"),
     ("2,a,2026-12-14 10:00", "a row has a different number of cells than the header"),
+    (",,", "a row has a different number of cells than the header"),
+    ("  ", "a row has a different number of cells than the header"),
     (
       "2,a,2026-12-14T10:00:00Z,,,,",
       "placed_at: must be a date and time with no zone, such as 2026-01-02T03:04",

@@ -32,5 +32,11 @@ expect_text err 'UTF-8'
 expect_exit 2 "$PROGRAM" compare missing
 expect_text err 'no such file or folder'
 
+# A report that couldn't be written mustn't pass for a whole one.
+if [ -w /dev/full ]; then
+  expect_exit 3 sh -c '"$PROGRAM" compare "$1" --today 2027-01-06 > /dev/full' sh "$example"
+  expect_text err 'the output is incomplete'
+fi
+
 expect_exit 0 "$PROGRAM" --help
 expect_text out usage
