@@ -34,13 +34,8 @@ pub proof fn the_stated_number_is_exact(
   claim if added.size < goal.good_orders { Score.of(after).badge() == Score.of(before).badge() }
 
   prove added.sum(order => order.earned()) == 3 * added.size
-  prove added.sum(order => order.lost()) == 0
 
-  sum_join(before, added, order => order.earned())
-  sum_join(before, added, order => order.lost())
   prove Score.of(after).earned == Score.of(before).earned + 3 * added.size
   prove Score.of(after).lost == Score.of(before).lost
-  prove Score.of(after).reaches(goal.badge) == (added.size >= goal.good_orders) by {
-    cases goal.badge
-  }
+  prove Score.of(after).reaches(goal.badge) == (added.size >= goal.good_orders)
 }

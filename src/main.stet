@@ -69,12 +69,7 @@ fn explain(sellers: Map<Text, List<Order>>, only: Text?, today: Date) -> Text {
     any each in standings { each.seller == seller }
   }
 
-  letters = standings.map(each => explanation.report(each, today))
-  prove every each in standings {
-    any explanation.report(told, _) returned _ { told.seller == each.seller }
-  }
-
-  letters.join("\n")
+  standings.map(each => explanation.report(each, today)).join("\n")
 }
 
 fn report(command: Command, today: Date) -> Text {

@@ -86,8 +86,10 @@ fn Row.order(self, line: Int) -> Order {
   }
 }
 
+// The rows that have been decoded so far, in the order of the file.
 spec fn rows_read() -> [Row] { csv.Reader.decode<Row>.calls.filter_map(call => call.result) }
 
+// True if the sellers are just those of the rows, and each has just their own rows' orders.
 spec fn is_grouped(sellers: Map<Text, List<Order>>, rows: [Row]) -> Bool {
   opaque
   (every row in rows { sellers.has(row.seller) }) and every seller, own in sellers {
@@ -116,8 +118,6 @@ proof fn one_more_row(
   require every other: Text { other == row.seller or after.get(other) == before.get(other) }
 
   claim is_grouped(after, rows + [row])
-
-  prove if not before.has(row.seller) { rows.filter(each => each.seller == row.seller).size == 0 }
 }
 
 // True if the text was read to its end, and each row became one order of its own seller.

@@ -61,34 +61,13 @@ pub proof fn the_score_adds_up_the_given_orders(
 
   prove run.score.earned == recent.sum(order => earns(order, outcome_of(order), today))
   prove run.score.lost == recent.sum(order => loses(order, outcome_of(order), today))
-  filter_sum(
-    given,
-    order => 0 <= order.age_in_days(today) < 90,
-    order => earns(order, outcome_of(order), today),
-  )
-  filter_sum(
-    given,
-    order => 0 <= order.age_in_days(today) < 90,
-    order => loses(order, outcome_of(order), today),
-  )
-  sum_same(
-    given,
-    order => if 0 <= order.age_in_days(today) < 90 {
-      earns(order, outcome_of(order), today)
-    } else {
-      0
-    },
-    order => earns(order, outcome_of(order), today),
-  )
-  sum_same(
-    given,
-    order => if 0 <= order.age_in_days(today) < 90 {
-      loses(order, outcome_of(order), today)
-    } else {
-      0
-    },
-    order => loses(order, outcome_of(order), today),
-  )
+
+  // The orders that aren't recent add nothing.
+  prove every order in given {
+    0 <= order.age_in_days(today) < 90
+      or (earns(order, outcome_of(order), today) == 0
+        and loses(order, outcome_of(order), today) == 0)
+  }
 }
 
 proof fn added_orders_add_their_points(
@@ -110,10 +89,6 @@ proof fn added_orders_add_their_points(
 
   the_score_adds_up_the_given_orders(before, given, today, outcome_of)
   the_score_adds_up_the_given_orders(after, longer, today, outcome_of)
-  permutation_sum(longer, given + added, order => earns(order, outcome_of(order), today))
-  permutation_sum(longer, given + added, order => loses(order, outcome_of(order), today))
-  sum_join(given, added, order => earns(order, outcome_of(order), today))
-  sum_join(given, added, order => loses(order, outcome_of(order), today))
 }
 
 pub proof fn faultless_orders_never_lower_the_score(
@@ -133,9 +108,6 @@ pub proof fn faultless_orders_never_lower_the_score(
   claim after.score.badge().percent >= before.score.badge().percent
 
   added_orders_add_their_points(before, after, given, added, longer, today, outcome_of)
-  prove every order in added {
-    earns(order, outcome_of(order), today) >= 0 and loses(order, outcome_of(order), today) == 0
-  }
 
   prove after.score.earned >= before.score.earned and after.score.lost == before.score.lost
 }
@@ -156,9 +128,6 @@ pub proof fn exempt_orders_change_nothing(
   claim after.score == before.score
 
   added_orders_add_their_points(before, after, given, added, longer, today, outcome_of)
-  prove every order in added {
-    earns(order, outcome_of(order), today) == 0 and loses(order, outcome_of(order), today) == 0
-  }
 }
 
 // Here `flagged` is `given` with any of its orders marked as courier failures.
@@ -182,7 +151,6 @@ pub proof fn blaming_the_courier_never_hurts(
 
   the_score_adds_up_the_given_orders(before, given, today, outcome_of)
   the_score_adds_up_the_given_orders(after, flagged, today, outcome_of)
-  prove every at, order in given { flagged[at].age_in_days(today) == order.age_in_days(today) }
   prove every at, order in given {
     earns(flagged[at], outcome_of(flagged[at]), today) == earns(order, outcome_of(order), today)
   }
@@ -191,7 +159,6 @@ pub proof fn blaming_the_courier_never_hurts(
     loses(flagged[at], outcome_of(flagged[at]), today) <= loses(order, outcome_of(order), today)
   }
 
-  prove after.score.earned == before.score.earned
   prove after.score.lost <= before.score.lost
 }
 
@@ -223,7 +190,5 @@ pub proof fn the_promised_orders_earn_the_badge(
 
   prove after.score.earned == before.score.earned + 3 * added.size
     and after.score.lost == before.score.lost
-  prove after.score.reaches(promise.badge) == (added.size >= promise.good_orders) by {
-    cases promise.badge
-  }
+  prove after.score.reaches(promise.badge) == (added.size >= promise.good_orders)
 }

@@ -65,10 +65,6 @@ pub spec fn is_no_worse(after: Score, before: Score) -> Bool {
     >= before.earned * (after.earned + after.lost + caution)
 }
 
-pub proof fn no_worse_is_transitive(a: Score, b: Score, c: Score) {
-  claim if is_no_worse(a, b) and is_no_worse(b, c) { is_no_worse(a, c) }
-}
-
 // In these rules, `after` is `before` with one more order, which may be anywhere in the list.
 
 pub proof fn a_faultless_order_never_lowers_the_score(

@@ -88,28 +88,6 @@ fn Standing.ranks_before(self, other: Standing) -> Bool {
   not other.score.is_above(@score) and @seller < other.seller
 }
 
-proof fn ranks_are_an_order(standings: [Standing]) {
-  claim is_strict_weak_order(standings, (a, b) => a.ranks_before(b))
-
-  prove every a in standings {
-    every b in standings {
-      every c in standings {
-        not a.ranks_before(c) or a.ranks_before(b) or b.ranks_before(c)
-      }
-    }
-  } by {
-    ranks_are_transitive(a, b, c)
-  }
-}
-
-proof fn ranks_are_transitive(a: Standing, b: Standing, c: Standing) {
-  claim not a.ranks_before(c) or a.ranks_before(b) or b.ranks_before(c)
-
-  score.no_worse_is_transitive(c.score, b.score, a.score)
-  score.no_worse_is_transitive(a.score, c.score, b.score)
-  score.no_worse_is_transitive(b.score, a.score, c.score)
-}
-
 // True if each seller has exactly one standing, made from their own orders, and nobody else has
 // one.
 pub spec fn covers(standings: [Standing], sellers: Map<Text, List<Order>>, today: Date) -> Bool {
@@ -134,9 +112,7 @@ pub fn ranking(sellers: Map<Text, List<Order>>, today: Date) -> List<Standing> {
 
   var standings = List<Standing>()
   for seller, orders in sellers { standings.push(Standing.of(seller, orders, today)) }
-  prove is_strict_weak_order(standings, (a, b) => a.ranks_before(b)) by {
-    ranks_are_an_order(standings)
-  }
+  prove is_strict_weak_order(standings, (a, b) => a.ranks_before(b))
 
   standings.sort_with((a, b) => a.ranks_before(b))
   standings
