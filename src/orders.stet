@@ -24,6 +24,13 @@ pub fn Order.age_in_days(self, today: Date) -> Int {
 
 // This is the good order that a seller is promised a badge for.
 pub fn Order.is_placed_and_shipped_on(self, day: Date) -> Bool {
+  // If this were ever too strict, the proof of the promise would cover fewer orders than it says.
+  claim result
+    == (@age_in_days(day) == 0
+      and @shipped_at is some(at)
+      and at.date == day
+      and @cancellation is none)
+
   @placed_at.date == day and @shipped_at?.date == day and @cancellation is none
 }
 
