@@ -96,6 +96,7 @@ claim before explanation.report(shown, today) { is_from_the_file(shown, today) }
 
 claim before comparison.report(all_shown, today) {
   (any read_sellers(_) returned sellers { standing.covers(all_shown, sellers, today) })
+    and standing.is_best_first(all_shown)
     and every shown in all_shown { is_from_the_file(shown, today) }
 }
 

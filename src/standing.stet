@@ -96,6 +96,10 @@ pub spec fn covers(standings: [Standing], sellers: Map<Text, List<Order>>, today
   }
 }
 
+pub spec fn is_best_first(standings: [Standing]) -> Bool {
+  every at in 1..standings.size { is_no_worse(standings[at - 1].score, standings[at].score) }
+}
+
 // Returns every seller's standing, with the best score first.
 pub fn ranking(sellers: Map<Text, List<Order>>, today: Date) -> List<Standing> {
   claim if succeeds { covers(result, sellers, today) }
@@ -106,9 +110,7 @@ pub fn ranking(sellers: Map<Text, List<Order>>, today: Date) -> List<Standing> {
   }
 
   claim fails == (OldSystem.classify failed or OldSystem.rate failed)
-  claim if succeeds {
-    every at in 1..result.size { is_no_worse(result[at - 1].score, result[at].score) }
-  }
+  claim if succeeds { is_best_first(result) }
 
   var standings = List<Standing>()
   for seller, orders in sellers { standings.push(Standing.of(seller, orders, today)) }
