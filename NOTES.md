@@ -5,7 +5,8 @@ SPEC.md gives no numbers and no file format, so all of them were chosen here. Th
 - **Are the numbers right?** An order weighs 3, 2 or 1 as it ages through 90 days, a cancellation costs twice a late order, every seller starts 6 points behind, and the badges take 80%, 90% and 95%.
 - **Does any courier failure excuse any fault?** It does here, since the file doesn't say what the courier did. A seller who shipped late is excused even if the courier only lost the parcel afterwards.
 - **Is a promptly shipped order exempt if its courier failed?** Here it keeps its credit. Leaving it out would lower the score, and so count against the seller.
-- **Are the feast days right?** The dates of Ramazan and Kurban Bayramı for 2024 to 2030 weren't checked against the official calendar. Their eves, and any days that the government adds, count as working days.
+- **Are the feast days right?** The dates of Ramazan and Kurban Bayramı for 2024 to 2030 weren't checked against the official calendar, so one could be a day out. Their eves, and any days that the government adds, count as working days.
+- **Should a badge be promised when the calendar is about to run out?** It is here. But from 15:00 on 30 December 2030, a new order is due in a year that the old system doesn't know. Adding the promised orders then refuses the run, until that year is added.
 
 ## What must always hold
 1. Adding a faultless order never lowers my score.
@@ -19,7 +20,7 @@ SPEC.md gives no numbers and no file format, so all of them were chosen here. Th
 ## Other rules that a user would notice
 - An order is due by the end of the working day after work can begin. That's the day it's placed, if that's a working day and it's before 15:00, and otherwise the next working day. Working days are Monday to Friday, less national holidays and feasts.
 - An unshipped order is late as soon as its last day has passed, even if the buyer then cancels it. One that the buyer cancels after shipping is judged by its shipping. A seller's cancellation counts even after shipping.
-- If a recent order's deadline falls in a year whose feast days aren't in legacy/seller_rating.py, the run is refused. Add the year to `FEASTS`.
+- If a recent order's deadline falls in a year whose feast days aren't in legacy/seller_rating.py, the run is refused. Add the year to `FEASTS`, and its days to test/plain_rules.py. `FEASTS` holds one of each feast for a year, which won't do for 2033, with its two Ramazan Bayramı.
 - An order's age counts calendar days from the day it was placed.
 - Shipping or cancelling that's dated after the day hasn't happened yet. Orders placed after it are left out, and both commands say how many. A courier's failure has no date, so it always applies.
 - One bad row refuses the whole file: an event before its order was placed, half of a cancellation, a time with a zone, or an id that its seller has already used. Two sellers may share an id.
@@ -27,4 +28,5 @@ SPEC.md gives no numbers and no file format, so all of them were chosen here. Th
 - Sellers are told apart by their exact text, less surrounding spaces, so "Işık" and "ışık" are two sellers.
 - Sellers are listed by score, best first, and then by the bytes of their names. Faults are listed costliest first, then newest first, and then by id.
 - Fractions aren't reduced, so that both numbers can be traced to orders.
+- The good orders that earn a badge are placed and shipped on the day, whether or not it's a working day.
 - The number of good orders holds for that day alone, since orders age and fall due overnight.
