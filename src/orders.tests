@@ -54,9 +54,19 @@ test "columns are found by name, others are ignored, and a bare date means midni
 }
 
 test "an empty line is ignored, and so is a row whose cells are all blank" {
-  blank = each("", ",,,,,,", " , , , , , , ")
+  blank = each("", ",,,,,,", " , , , , , , ", ",,", "  ")
   row = "1,a,2026-12-14 10:00,,,,\n"
   expect read_by_seller("{header}{blank}\n{row}{blank}\n") == read_by_seller(header + row)
+}
+
+test "other columns are ignored, whatever they're called" {
+  names = each("note;note", "note; note", "a,b,c,d,e,f,g,h,i;")
+  text = "{header.replace(",", ";").trim()};{names}\n1;a;2026-12-14;;;;;1,2,3,4,5,6,7,8,9;\n"
+  expect read_by_seller(text) == read_by_seller(header + "1,a,2026-12-14,,,,\n")
+}
+
+test "a blank row above the header is ignored" {
+  expect read_by_seller(",,,,,,\n" + header + "1,a,2026-12-14,,,,\n")["a"].size == 1
 }
 
 test "an id can't be counted twice by padding it, or by putting other rows between" {
@@ -82,8 +92,8 @@ test "a bad row is refused, with its line" {
     ("2, ,2026-12-14 10:00,,,,", "seller: can't be blank"),
     ("2,a,2026-12-14 10:00,,,,maybe", "courier_failed: must be true or false"),
     ("2,a,2026-12-14 10:00", "a row has a different number of cells than the header"),
-    (",,", "a row has a different number of cells than the header"),
-    ("  ", "a row has a different number of cells than the header"),
+    (",,2026-12-14", "a row has a different number of cells than the header"),
+    ("2,a,2026-12-14 10:00,,,,,", "a row has a different number of cells than the header"),
     (
       "2,a,2026-12-14T10:00:00Z,,,,",
       "placed_at: must be a date and time with no zone, such as 2026-01-02T03:04",
