@@ -69,6 +69,55 @@ test "a blank row above the header is ignored" {
   expect read_by_seller(",,,,,,\n" + header + "1,a,2026-12-14,,,,\n")["a"].size == 1
 }
 
+// Few enough that two columns often get the same one.
+table Clutter | cell: Str {
+  empty       | ""
+  word        | "note"
+  near_miss   | "parent_order_id"
+  commas      | "a,b,c,d,e,f,g,h,i,j,k,l"
+  semicolons  | "a;b;c;d;e;f;g;h;i;j;k;l"
+  wrapped     | "two\n\"lines\""
+}
+
+// A change to a sheet that leaves its orders as they are. The numbers wrap round to fit.
+type LayoutChange =
+  | swap_columns(u8, u8)
+  | add_column(at: u8, heading: Clutter, content: Clutter)
+  | add_blank_row(at: u8, width: u8, has_spaces: Bool)
+
+fn laid_out(changes: [LayoutChange], separator: csv.Separator, ending: csv.LineEnding) -> Text {
+  var rows = csv.rows(sample.replace(",,,,,,\n", ""), ',')
+  var blank_rows = List<(u8, List<Text>)>()
+  for change in changes {
+    width = rows[0].size
+    match change {
+      :swap_columns(a, b) => for edit row in rows { row.swap(Int(a) % width, Int(b) % width) }
+      :add_column(at, heading, content) => for number, edit row in rows {
+        row.insert(Int(at) % (width + 1), if number == 0 { heading.cell } else { content.cell })
+      }
+      :add_blank_row(at, size, has_spaces) => {
+        blank: Text = if has_spaces { "  " } else { "" }
+        blank_rows.push((at, List.filled(1 + Int(size) % 12, blank)))
+      }
+    }
+  }
+
+  for (at, row) in blank_rows { rows.insert(Int(at) % (rows.size + 1), row) }
+  var writer = csv.Writer.for_programs(separator, ending)
+  for row in rows { writer.write_row(row) }
+  writer.take_text()
+}
+
+test "the orders are the same however the sheet is laid out" (
+  changes: List<LayoutChange>,
+  ending: csv.LineEnding,
+  has_byte_order_mark: Bool,
+) {
+  mark = if has_byte_order_mark { "\u{feff}" } else { "" }
+  text = mark + laid_out(changes, each(',', ';', '\t', '|'), ending)
+  expect read_by_seller(text) == read_by_seller(sample)
+}
+
 test "an id can't be counted twice by padding it, or by putting other rows between" {
   rows = "1,a,2026-12-14,,,,\n1,b,2026-12-14,,,,\n2,a,2026-12-14,,,,\n 1 , a ,2026-12-15,,,,\n"
   expect problem(header + rows) == "order 1 of line 2 is repeated, on line 5"
