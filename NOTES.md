@@ -24,7 +24,8 @@ SPEC.md gives no numbers and no file format, so all of them were chosen here. Th
 - An order's age counts calendar days from the day it was placed.
 - Shipping or cancelling that's dated after the day hasn't happened yet. Orders placed after it are left out, and both commands say how many. A courier's failure has no date, so it always applies.
 - One bad row refuses the whole file: an event before its order was placed, half of a cancellation, a time with a zone, or an id that its seller has already used. Two sellers may share an id.
-- A date with no time means midnight. Extra columns, empty lines and rows whose cells are all blank are ignored. Any other line with the wrong number of cells is a bad row, even one that holds only spaces.
+- A date with no time means midnight. Extra columns are ignored, whatever they're called, and so are blank lines and rows whose cells are all blank, even above the header. Any other row with the wrong number of cells is a bad row. A column that matters can't be given twice.
+- The separator is whichever of comma, semicolon, tab and bar finds the columns in the header. `courier_failed` may also be true or false, y or n, t or f, on or off, or 1 or 0, in either case.
 - Sellers are told apart by their exact text, less surrounding spaces, so "Işık" and "ışık" are two sellers.
 - Sellers are listed by score, best first, and then by the bytes of their names. Faults are listed costliest first, then newest first, and then by id.
 - Fractions aren't reduced, so that both numbers can be traced to orders.

@@ -7,7 +7,8 @@ import time { Date }
 import ./comparison
 import ./explanation
 import ./old_system { UnknownYear }
-import ./orders { BadFile, Order }
+import ./orders { Order }
+import ./sheet { BadFile }
 import ./standing { Standing }
 
 // Scores a marketplace's sellers from a CSV file of their orders.

@@ -2,6 +2,7 @@
 import csv
 import time { Date }
 import zone { LocalTime }
+import ./sheet { BadFile, Column, Sheet, bad_line }
 
 pub type Party = buyer | seller
 pub data Cancellation { at: LocalTime, party: Party }
@@ -34,23 +35,61 @@ pub fn Order.is_placed_and_shipped_on(self, day: Date) -> Bool {
   @placed_at.date == day and @shipped_at?.date == day and @cancellation is none
 }
 
-pub data BadFile { message: Text }
-
-type Name = Text where not it.is_empty(), "can't be blank"
-
 data Row {
-  order_id: Name,
-  seller: Name,
+  order_id: Text,
+  seller: Text,
   placed_at: LocalTime,
   shipped_at: LocalTime?,
   cancelled_at: LocalTime?,
   cancelled_by: Party?,
-  courier_failed: Bool?,
+  courier_failed: Bool,
 }
 
-Row is csv.Csv
+fn bad_cell(file: Sheet, column: Column, problem: Str) -> BadFile {
+  bad_line(file.line(), "{column.name}: {problem}")
+}
 
-fn bad_line(line: Int, problem: Str) -> BadFile { BadFile { message: "{problem}, on line {line}" } }
+fn name_in(file: Sheet, column: Column) -> Text {
+  name = file.cell(column)
+  if name.is_empty() { fail bad_cell(file, column, "can't be blank") }
+  name
+}
+
+fn time_in(file: Sheet, column: Column) -> LocalTime {
+  LocalTime.read(file.cell(column)) else fail bad_cell(file, column, LocalTime.misfit)
+}
+
+fn optional_time_in(file: Sheet, column: Column) -> LocalTime? {
+  if file.cell(column).is_empty() { none } else { time_in(file, column) }
+}
+
+fn party_in(file: Sheet, column: Column) -> Party? {
+  if file.cell(column).is_empty() { return none }
+  party =
+    Party.from_name(file.cell(column)) else fail bad_cell(file, column, "must be buyer or seller")
+  party
+}
+
+fn flag_in(file: Sheet, column: Column) -> Bool {
+  match file.cell(column).lower_ascii() {
+    "yes" | "y" | "true" | "t" | "on" | "1" => true
+    "" | "no" | "n" | "false" | "f" | "off" | "0" => false
+    else => fail bad_cell(file, column, "must be yes or no")
+  }
+}
+
+// Decodes the sheet's current row.
+fn decode(file: Sheet) -> Row {
+  Row {
+    order_id: name_in(file, :order_id),
+    seller: name_in(file, :seller),
+    placed_at: time_in(file, :placed_at),
+    shipped_at: optional_time_in(file, :shipped_at),
+    cancelled_at: optional_time_in(file, :cancelled_at),
+    cancelled_by: party_in(file, :cancelled_by),
+    courier_failed: flag_in(file, :courier_failed),
+  }
+}
 
 fn Row.is_before_placing(self, event: LocalTime?) -> Bool {
   event is some(at) and (at.date, at.time) < (@placed_at.date, @placed_at.time)
@@ -66,7 +105,7 @@ spec fn Row.as_order(self) -> Order {
       (some(at), some(party)) => Cancellation { at, party }
       else => none
     },
-    courier_failed: @courier_failed == true,
+    courier_failed: @courier_failed,
   }
 }
 
@@ -89,12 +128,12 @@ fn Row.order(self, line: Int) -> Order {
     placed_at: @placed_at,
     shipped_at: @shipped_at,
     cancellation,
-    courier_failed: @courier_failed else false,
+    courier_failed: @courier_failed,
   }
 }
 
 // The rows that have been decoded so far, in the order of the file.
-spec fn rows_read() -> [Row] { csv.Reader.decode<Row>.calls.filter_map(call => call.result) }
+spec fn rows_read() -> [Row] { decode.calls.filter_map(call => call.result) }
 
 // True if the sellers are just those of the rows, and each has just their own rows' orders.
 spec fn is_grouped(sellers: Map<Text, List<Order>>, rows: [Row]) -> Bool {
@@ -105,12 +144,7 @@ spec fn is_grouped(sellers: Map<Text, List<Order>>, rows: [Row]) -> Bool {
 }
 
 spec fn no_row_was_skipped() -> Bool {
-  after csv.Reader.next(reader) returned true {
-    is_header = reader.names.is_empty()
-    is_header
-      or reader.row.all(cell => cell.is_blank())
-      or csv.Reader.decode<Row>(reader) returned _
-  }
+  after Sheet.next(file) returned true { decode(file) returned _ }
 }
 
 proof fn one_more_row(
@@ -129,8 +163,8 @@ proof fn one_more_row(
 
 // True if the text was read to its end, and each row became one order of its own seller.
 pub spec fn is_read_from(sellers: Map<Text, List<Order>>, text: Str) -> Bool {
-  (any csv.named_reader(given, _) returned _ { given == text })
-    and (last csv.Reader.next returned false)
+  (any Sheet.open(given, _) returned _ { given == text })
+    and (last Sheet.next returned false)
     and no_row_was_skipped()
     and is_grouped(sellers, rows_read())
     and rows_read().all_distinct(row => (row.seller, row.order_id))
@@ -139,32 +173,25 @@ pub spec fn is_read_from(sellers: Map<Text, List<Order>>, text: Str) -> Bool {
 fn read_rows(text: Str) -> Map<Text, List<Order>> {
   claim if succeeds { is_read_from(result, text) }
 
-  separator = csv.guess_separator(text)
-  var reader = csv.named_reader(text, separator)
-  reader.rename_columns(name => name.trim())
-  for column in csv.column_names<Row>() {
-    if not reader.names.has(column) { fail BadFile { message: "there's no column {column}" } }
-  }
-
+  var file = Sheet.open(text, sheet.separator_of(text))
   var sellers = Map<Text, List<Order>>(), first_lines = Map<(Text, Text), Int>()
-  while reader.next() {
+  while file.next() {
     invariant no_row_was_skipped()
     invariant is_grouped(sellers, rows_read())
     invariant every row in rows_read() { first_lines.has((row.seller, row.order_id)) }
     invariant rows_read().all_distinct(row => (row.seller, row.order_id))
 
-    if reader.row.all(cell => cell.is_blank()) { continue }
     spec earlier = rows_read()
-    row = reader.decode<Row>(csv.RecordOptions { trim_cells: true })
+    row = decode(file)
 
     // One basket may be split among sellers, so an id only has to be unique for its seller.
-    if first_lines.put((row.seller, row.order_id), reader.line) is some(first_line) {
-      fail bad_line(reader.line, "order {row.order_id} of line {first_line} is repeated")
+    if first_lines.put((row.seller, row.order_id), file.line()) is some(first_line) {
+      fail bad_line(file.line(), "order {row.order_id} of line {first_line} is repeated")
     }
 
     prove rows_read() == earlier + [row]
     spec before = sellers
-    sellers.get_or_insert(row.seller, []).push(row.order(reader.line))
+    sellers.get_or_insert(row.seller, []).push(row.order(file.line()))
     proof one_more_row(before, sellers, earlier, row)
   }
 
@@ -180,7 +207,6 @@ pub fn read_by_seller(text: Str) -> Map<Text, List<Order>> {
     fail match e {
       BadFile(bad) => bad
       csv.ParseError(broken) => BadFile { message: "{broken}" }
-      csv.RecordError(misfit) => BadFile { message: "{misfit}" }
     }
   }
 }

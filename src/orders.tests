@@ -129,8 +129,21 @@ test "the header has to name every column, even with no orders below it" {
   expect problem(header.replace("courier_failed", "note")) == "there's no column courier_failed"
 }
 
+test "a column that matters can't be given twice" {
+  expect problem("\n{header.trim()}, seller\n") == "two columns have the same name, on line 2"
+}
+
+test "the courier's flag may be written as a spreadsheet or a database writes it" {
+  for (word, failed) in [("yes y true t on 1", true), ("no n false f off 0", false)] {
+    for spelling in "{word} {word.upper_ascii()}".words() {
+      expect read_by_seller("{header}1,a,2026-12-14,,,,{spelling}")["a"][0].courier_failed == failed
+    }
+  }
+}
+
 test "a bad row is refused, with its line" {
   unpaired = "cancelled_at and cancelled_by have to be given together"
+  not_a_time = "must be a date and time with no zone, such as 2026-01-02T03:04"
   for (row, message) in [
     ("2,a,2026-12-14 10:00,2026-12-14 09:59,,,", "shipped_at is before placed_at"),
     ("2,a,2026-12-14 10:00,,2026-12-13 11:00,buyer,", "cancelled_at is before placed_at"),
@@ -138,19 +151,17 @@ test "a bad row is refused, with its line" {
     ("2,a,2026-12-14 10:00,,2026-12-14 11:00,,", unpaired),
     ("1,a,2026-12-15 10:00,,,,", "order 1 of line 2 is repeated"),
     ("2,a,0000-12-14 10:00,,,,", "placed_at is in the year 0"),
+    (",a,2026-12-14 10:00,,,,", "order_id: can't be blank"),
+    ("2,a,,,,,", "placed_at: {not_a_time}"),
+    ("2,a,2026-12-14 10:00,soon,,,", "shipped_at: {not_a_time}"),
+    ("2,a,2026-12-14 10:00,,2026-02-30,buyer,", "cancelled_at: {not_a_time}"),
     ("2, ,2026-12-14 10:00,,,,", "seller: can't be blank"),
-    ("2,a,2026-12-14 10:00,,,,maybe", "courier_failed: must be true or false"),
+    ("2,a,2026-12-14 10:00,,,,maybe", "courier_failed: must be yes or no"),
     ("2,a,2026-12-14 10:00", "a row has a different number of cells than the header"),
     (",,2026-12-14", "a row has a different number of cells than the header"),
     ("2,a,2026-12-14 10:00,,,,,", "a row has a different number of cells than the header"),
-    (
-      "2,a,2026-12-14T10:00:00Z,,,,",
-      "placed_at: must be a date and time with no zone, such as 2026-01-02T03:04",
-    ),
-    (
-      "2,a,2026-12-14 10:00,,2026-12-14 11:00,courier,",
-      "cancelled_by: must be one of the allowed values (buyer, seller)",
-    ),
+    ("2,a,2026-12-14T10:00:00Z,,,,", "placed_at: {not_a_time}"),
+    ("2,a,2026-12-14 10:00,,2026-12-14 11:00,courier,", "cancelled_by: must be buyer or seller"),
   ] {
     expect problem("{header}1,a,2026-12-14 10:00,,,,\n{row}") == "{message}, on line 3"
   }
