@@ -93,6 +93,35 @@ test "orders from after the day are left out openly, and equal scores go by name
   })
 }
 
+// Runs a command on the example, with one piece of its text replaced.
+fn run_on_edited(command: Str, from: Str, to: Str) -> CommandResult {
+  write_file("edited.csv", example.replace(from, to))
+  run_command("{command} edited.csv --today 2027-01-06")
+}
+
+test "a seller can't shed a fault through a no-break space or a separate cedilla" with scenarios {
+  with_tool(() => {
+    for name in ["Çınar Kitap\u{a0}", "C\u{327}ınar Kitap"] {
+      expect run_on_edited("compare", "S-1037,Çınar Kitap", "S-1037,{name}")
+        == run_command("compare orders.csv --today 2027-01-06")
+    }
+  })
+}
+
+test "an order can't be counted twice through a no-break space" with scenarios {
+  with_tool(() => {
+    expect run_on_edited("compare", "S-1003,", "S-1002\u{a0},")
+      == refusal(1, "order S-1002 of line 3 is repeated, on line 4")
+  })
+}
+
+test "--seller finds a name that's written as it is in the file" with scenarios {
+  with_tool(() => {
+    expect run_on_edited("explain --seller 'Ege Zeytin '", "Ege Zeytin", "Ege Zeytin ")
+      == run_command("explain --seller 'Ege Zeytin' orders.csv --today 2027-01-06")
+  })
+}
+
 test "the day turns at midnight in Turkey" {
   midnight = day("2027-01-05").start_of_day() + 21h
   expect date_in_turkey(midnight - 1ms) == day("2027-01-05")
