@@ -1,4 +1,6 @@
 // These tests run the real main, with the real Python module, on a simulated machine.
+import csv
+import unicode
 import server/scenarios { CommandResult, run_command, start_command, write_file }
 import ./helpers { day, header }
 
@@ -119,6 +121,49 @@ test "--seller finds a name that's written as it is in the file" with scenarios 
   with_tool(() => {
     expect run_on_edited("explain --seller 'Ege Zeytin '", "Ege Zeytin", "Ege Zeytin ")
       == run_command("explain --seller 'Ege Zeytin' orders.csv --today 2027-01-06")
+  })
+}
+
+// These are all the characters that Unicode calls White_Space.
+const spaces: List<Char> = (
+  "\t\n\u{b}\u{c}\r \u{85}\u{a0}\u{1680}\u{2000}\u{2001}\u{2002}\u{2003}"
+    + "\u{2004}\u{2005}\u{2006}\u{2007}\u{2008}\u{2009}\u{200a}\u{2028}\u{2029}\u{202f}\u{205f}\u{3000}"
+).char_list()
+
+// Another way to write the same text.
+data Spelling { before: u8?, after: u8?, has_separate_accents: Bool }
+
+fn Spelling.of_text(self, text: Str) -> Text {
+  (left, right) = (padding(@before), padding(@after))
+  if @has_separate_accents { "{left}{unicode.nfd(text)}{right}" } else { "{left}{text}{right}" }
+}
+
+fn padding(choice: u8?) -> Text { choice.map(at => "{spaces[Int(at) % spaces.size]}") else "" }
+
+test "no spelling of a cell, a heading or --seller changes what's printed" (
+  spellings: [Spelling; 11],
+) with scenarios {
+  // The ids get an accent, and the last row is blank. With 7 columns, each meets every spelling.
+  plain = example.replace("S-", "Ş-") + ",,,,,,\n"
+  var writer = csv.Writer.for_programs(',')
+  for number, row in csv.rows(plain, ',') {
+    for at, cell in row {
+      writer.write_cell(spellings[(7 * number + at) % 11].of_text(cell))
+    }
+
+    writer.end_row()
+  }
+
+  with_tool(() => {
+    write_file("plain.csv", plain)
+    write_file("respelled.csv", writer.take_text())
+    expect run_command("explain respelled.csv --today 2027-01-06")
+      == run_command("explain plain.csv --today 2027-01-06")
+
+    letter = run_command("explain plain.csv --today 2027-01-06 --seller 'Çınar Kitap'")
+    name = spellings[0].of_text("Çınar Kitap")
+    expect letter.stdout.contains("Ş-1037")
+    expect run_command("explain respelled.csv --today 2027-01-06 --seller '{name}'") == letter
   })
 }
 
