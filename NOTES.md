@@ -26,7 +26,7 @@ SPEC.md gives no numbers and no file format, so all of them were chosen here. Th
 - One bad row refuses the whole file: an event before its order was placed, half of a cancellation, a time with a zone, or an id that its seller has already used. Two sellers may share an id.
 - A date with no time means midnight. Extra columns are ignored, whatever they're called, and so are blank lines and rows whose cells are all blank, even above the header. Any other row with the wrong number of cells is a bad row. A column that matters can't be given twice.
 - The separator is whichever of comma, semicolon, tab and bar finds the columns in the header. `courier_failed` may also be true or false, y or n, t or f, on or off, or 1 or 0, in either case.
-- Sellers are told apart by their exact text, less surrounding spaces, so "Işık" and "ışık" are two sellers.
+- Spaces of any kind around a cell are dropped, and an accented letter is the same whether it's written as one character or two. Otherwise sellers and ids are told apart by their exact text, so "Işık" and "ışık" are two sellers. `--seller` is read in the same way.
 - Sellers are listed by score, best first, and then by the bytes of their names. Faults are listed costliest first, then newest first, and then by id.
 - Fractions aren't reduced, so that both numbers can be traced to orders.
 - The good orders that earn a badge are placed and shipped on the day, whether or not it's a working day.

@@ -76,7 +76,9 @@ fn explain(sellers: Map<Text, List<Order>>, only: Text?, today: Date) -> Text {
 fn report(command: Command, today: Date) -> Text {
   match command {
     :compare(file) => comparison.report(standing.ranking(read_sellers(file), today), today)
-    :explain(file, choice) => explain(read_sellers(file), choice.seller, today)
+    :explain(file, choice) => {
+      explain(read_sellers(file), choice.seller.map(name => orders.plain_name(name)), today)
+    }
   }
 }
 

@@ -1,6 +1,7 @@
 // Reads the marketplace's file of orders, and groups them by seller.
 import csv
 import time { Date }
+import unicode
 import zone { LocalTime }
 import ./sheet { BadFile, Column, Sheet, bad_line }
 
@@ -49,8 +50,12 @@ fn bad_cell(file: Sheet, column: Column, problem: Str) -> BadFile {
   bad_line(file.line(), "{column.name}: {problem}")
 }
 
+// The one spelling by which a seller or an order is known. Ç, for one, may be written as C and a
+// cedilla.
+pub fn plain_name(written: Str) -> Text { unicode.nfc(unicode.trim(written)) }
+
 fn name_in(file: Sheet, column: Column) -> Text {
-  name = file.cell(column)
+  name = plain_name(file.cell(column))
   if name.is_empty() { fail bad_cell(file, column, "can't be blank") }
   name
 }

@@ -2,6 +2,7 @@
 //
 // csv's named reader won't do, as it refuses two extra columns of one name, and some blank rows.
 import csv
+import unicode
 
 pub type Column =
   | order_id
@@ -18,7 +19,7 @@ pub fn bad_line(line: Int, problem: Str) -> BadFile {
   BadFile { message: "{problem}, on line {line}" }
 }
 
-fn is_blank(cells: [Text]) -> Bool { cells.all(cell => cell.is_blank()) }
+fn is_blank(cells: [Text]) -> Bool { cells.all(cell => unicode.trim(cell).is_empty()) }
 
 // True if the reader passed over only blank rows, and found one that isn't or else reached the end.
 spec fn stopped_at_the_first_filled_row(is_found: Bool) -> Bool {
@@ -45,7 +46,7 @@ fn next_filled(edit reader: csv.Reader) -> Bool {
 
 fn read_header(edit reader: csv.Reader) -> List<Column?> {
   if not next_filled(edit reader) { return [] }
-  reader.row.map(name => Column.from_name(name.trim()))
+  reader.row.map(name => Column.from_name(unicode.trim(name)))
 }
 
 // Returns the separator that finds the most columns in the header.
@@ -99,5 +100,5 @@ pub fn Sheet.line(self) -> Int { @reader.line }
 // The current row's cell, less the spaces around it.
 pub fn Sheet.cell(self, column: Column) -> Str {
   at = @header.find(column) else panic("the header has every column")
-  @reader.row[at].trim()
+  unicode.trim(@reader.row[at])
 }
