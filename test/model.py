@@ -12,7 +12,7 @@ import random
 import re
 import subprocess
 import sys
-from collections import namedtuple
+from collections import Counter, namedtuple
 from datetime import date, datetime, time, timedelta
 from fractions import Fraction
 
@@ -28,6 +28,16 @@ DAYS = [
 ]
 BARS = {"no badge": 0, "bronze": 80, "silver": 90, "gold": 95}
 RANKS = list(BARS)
+KINDS = {
+    "on_time": "shipped on time",
+    "late": "not shipped on time",
+    "seller_cancelled": "cancelled by the seller",
+    "exempt": "exempt, as the courier failed",
+    "buyer_cancelled": "cancelled by the buyer",
+    "pending": "not due yet",
+    "expired": "90 or more days old",
+    "future": "placed after this day",
+}
 COLUMNS = "order_id seller placed_at shipped_at cancelled_at cancelled_by courier_failed".split()
 
 Order = namedtuple("Order", "placed_at shipped_at cancelled_at cancelled_by", defaults=[None] * 3)
@@ -55,10 +65,13 @@ def random_seller(today):
     return [random_row(f"S-{n}", fault_rate, today) for n in range(rng.randint(1, rng.choice([10, 60, 400])))]
 
 
+def age(row, today):
+    return (today - row.order.placed_at.date()).days
+
+
 def points(row, today):
     """What an order earns and loses."""
-    age = (today - row.order.placed_at.date()).days
-    weight = 3 - age // 30 if 0 <= age < 90 else 0
+    weight = 3 - age(row, today) // 30 if 0 <= age(row, today) < 90 else 0
     outcome = plain_rules.outcome(row.order, today)
     cost = 0 if row.courier_failed else {"late": 1, "seller_cancelled": 2}.get(outcome, 0)
     return weight * (outcome == "on_time"), weight * cost
@@ -73,6 +86,18 @@ def badge(earned, total):
     return [name for name, bar in BARS.items() if Fraction(earned, total) >= Fraction(bar, 100)][-1]
 
 
+def goal(earned, total):
+    """The next badge, and how many good orders earn it."""
+    count = 1
+    while (better := badge(earned + 3 * count, total + 3 * count)) == badge(earned, total):
+        count += 1
+    return better, count
+
+
+def counted(count, noun):
+    return f"{count:,} {noun}{'s' * (count != 1)}"
+
+
 def expected_cells(rows, today):
     old_score, old_badge = plain_rules.old_rating([row.order for row in rows], today)
     old_badge = old_badge or "no badge"
@@ -81,12 +106,59 @@ def expected_cells(rows, today):
     change = "same" if now == old_badge else "up" if BARS[now] > BARS[old_badge] else "down"
     way_up = "-"
     if now != "gold":
-        count = 1
-        while (better := badge(earned + 3 * count, total + 3 * count)) == now:
-            count += 1
-        way_up = f"{better} in {count:,} good order{'s' * (count > 1)}"
+        better, count = goal(earned, total)
+        way_up = f"{better} in {counted(count, 'good order')}"
     shown = "%d.%d%%" % divmod(1000 * earned // total, 10)
     return [f"{old_score}%", old_badge, f"{earned}/{total}", shown, now, change, way_up]
+
+
+def kind(row, today):
+    """The line of a letter's first table that an order is counted on."""
+    if not 0 <= age(row, today) < 90:
+        return KINDS["future" if age(row, today) < 0 else "expired"]
+    outcome = plain_rules.outcome(row.order, today)
+    return KINDS["exempt" if row.courier_failed and outcome in ("late", "seller_cancelled") else outcome]
+
+
+def expected_letter(rows, today):
+    """The lines below the heading that aren't empty, with two spaces between a table's cells."""
+    old_score, old_badge, shown_fraction, shown, now, *_ = expected_cells(rows, today)
+    earned, total = fraction(rows, today)
+    yield f"You have {now}, with a score of {shown_fraction} ({shown})."
+    yield f"The old system gives you {old_badge}, with {old_score}."
+
+    yield "  Orders  Earned  Possible"
+    for title in KINDS.values():
+        if parts := [points(row, today) for row in rows if kind(row, today) == title]:
+            yield f"{title}  {len(parts)}  {sum(gain for gain, _ in parts)}  {sum(map(sum, parts))}"
+    yield "caution, the same for everyone  0  6"
+    yield f"your score  {earned}  {total}"
+
+    faults = [(lost, row) for row in rows if (lost := points(row, today)[1])]
+    faults.sort(key=lambda fault: (-fault[0], age(fault[1], today), fault[1].id))
+    yield "Held back by  Why  Was due  Days old  Points lost" if faults else "No order held you back."
+    for lost, row in faults:
+        yield f"{row.id}  {kind(row, today)}  {plain_rules.due(row.order.placed_at)}  {age(row, today)}  {lost}"
+    if faults and now != "gold":
+        yield what_stood_in_the_way(earned, total, [lost for lost, _ in faults])
+    if exempt := sorted(row.id for row in rows if kind(row, today) == KINDS["exempt"]):
+        yield f"Not held against you, as the courier failed: {', '.join(exempt)}."
+
+    if now == "gold":
+        yield "There's no higher badge."
+    else:
+        better, count = goal(earned, total)
+        yield f"{counted(count, 'more good order')} today would earn {better}, which takes {BARS[better]}%."
+
+
+def what_stood_in_the_way(earned, total, losses):
+    """Takes out one fault at a time, until the badge changes."""
+    better, _ = goal(earned, total)
+    for count in range(1, len(losses) + 1):
+        if badge(earned, total - sum(losses[:count])) != badge(earned, total):
+            which = "order" if count == 1 else f"{count} orders"
+            return f"Without the first {which} listed, you would have reached {better}."
+    return f"Even with no faults, you would have too few recent orders for {better}."
 
 
 def run(command, sellers, today):
@@ -114,19 +186,22 @@ def check_comparison(sellers, table, today):
     assert {cells[4] for cells in table.values()} == set(BARS), "the sample should reach every badge"
 
 
-def check_named_orders(sellers, today):
-    letters = re.split(r"^== (.*), on .* ==$", run("explain", sellers, today), flags=re.M)[1:]
-    assert sorted(letters[::2]) == sorted(sellers)
-    for name, letter in zip(letters[::2], letters[1::2]):
-        named = [(id, int(lost)) for id, lost in re.findall(r"^(S-\d+) .* (\d+)$", letter, re.M)]
-        faults = [(row.id, lost) for row in sellers[name] if (lost := points(row, today)[1])]
-        assert sorted(named) == sorted(faults), letter
+def check_summary(sellers, table, today):
+    changes = Counter(cells[5] for cells in table.values())
+    later = sum(age(row, today) < 0 for rows in sellers.values() for row in rows)
+    assert run("compare", sellers, today).split("\n\n")[1].splitlines() == [
+        f"Badges on {today}: {changes['up']} up, {changes['down']} down, {changes['same']} same.",
+        f"Left out: {counted(later, 'order')} placed after that day.",
+    ]
 
-        # Taking out the orders that are said to stand in the way lifts the badge. One fewer doesn't.
-        if said := re.search(r"Without the first (\d*) ?orders? listed", letter):
-            count, (earned, total) = int(said[1] or 1), fraction(sellers[name], today)
-            fewer, enough = (badge(earned, total - sum(lost for _, lost in named[:n])) for n in (count - 1, count))
-            assert fewer == badge(earned, total) != enough, letter
+
+def check_letters(sellers, table, today):
+    letters = re.split(rf"^== (.*), on {today} ==$", run("explain", sellers, today), flags=re.M)[1:]
+    assert letters[::2] == list(table)
+    for name, letter in zip(letters[::2], letters[1::2]):
+        lines = [re.sub("  +", "  ", line) for line in letter.splitlines() if line]
+        expected = list(expected_letter(sellers[name], today))
+        assert lines == expected, "\n".join([letter, *expected])
 
 
 def check_the_promise(sellers, table, today):
@@ -169,7 +244,8 @@ def check_day(today, count):
     sellers = {f'Şen, "{n}"': random_seller(today) for n in range(count)}
     table = compare(sellers, today)
     check_comparison(sellers, table, today)
-    check_named_orders(sellers, today)
+    check_summary(sellers, table, today)
+    check_letters(sellers, table, today)
     check_the_promise(sellers, table, today)
     check_exempt_orders(sellers, table, today)
     check_faultless_orders(sellers, table, today)
