@@ -65,7 +65,6 @@ fn explain(sellers: Map<Text, List<Order>>, only: Text?, today: Date) -> Text {
   }
 
   standings = standing.ranking(sellers, today)
-  prove every seller, _ in sellers { standings.map(each => each.seller).has(seller) }
   prove every seller, _ in sellers {
     any each in standings { each.seller == seller }
   }
