@@ -95,6 +95,70 @@ test "orders from after the day are left out openly, and equal scores go by name
   })
 }
 
+// Runs a command on a file of these rows.
+fn run_on_rows(command: Str, rows: Str) -> CommandResult {
+  write_file("rows.csv", header + rows)
+  run_command("{command} rows.csv --today 2027-01-06")
+}
+
+test "a shipping or cancelling with no time is at the end of its day" with scenarios {
+  rows = """
+    A1,Ege,2027-01-04 10:00,2027-01-04,,,
+    A2,Ege,2027-01-06 23:59:59,2027-01-06,,,
+    A3,Ege,2026-12-21 10:00,2026-12-22,,,
+    A4,Ege,2026-12-21 10:00,2026-12-23,,,
+    A5,Ege,2026-12-21 10:00,2026-12-22 09:00,2026-12-22,buyer,
+    A6,Ege,2026-12-21 10:00,2026-12-22,2026-12-22 16:00,buyer,
+    A7,Ege,2026-12-21 10:00,2026-12-22,2026-12-22,buyer,
+    A8,Ege,2026-12-21 10:00,,2026-12-21,seller,
+    """
+
+  expected = """
+    == Ege, on 2027-01-06 ==
+    You have no badge, with a score of 15/30 (50.0%).
+    The old system gives you no badge, with 55%.
+
+                                    Orders  Earned  Possible
+    shipped on time                      5      15        15
+    not shipped on time                  1       0         3
+    cancelled by the seller              1       0         6
+    cancelled by the buyer               1       0         0
+    caution, the same for everyone               0         6
+    your score                                  15        30
+
+    Held back by  Why                      Was due     Days old  Points lost
+    A8            cancelled by the seller  2026-12-22        16            6
+    A4            not shipped on time      2026-12-22        16            3
+    Even with no faults, you would have too few recent orders for bronze.
+
+    15 more good orders today would earn bronze, which takes 80%.
+
+    """
+
+  with_tool(() => {
+    expect run_on_rows("explain", rows) == CommandResult { stdout: expected }
+  })
+}
+
+test "an order that's placed at no known time refuses the file" with scenarios {
+  rows = """
+    A1,Ege,2026-12-21 00:00,2026-12-22 09:00,,,
+    A2,Ege,2026-12-21,2026-12-23 09:00,,,
+    """
+
+  with_tool(() => {
+    expect run_on_rows("compare", rows)
+      == refusal(1, "placed_at: must have a time of day, on line 3")
+  })
+}
+
+test "a written 00:00 is midnight" with scenarios {
+  with_tool(() => {
+    expect run_on_rows("compare", "A1,Ege,2027-01-04 10:00,2027-01-04 00:00,,,\n")
+      == refusal(1, "shipped_at is before placed_at, on line 2")
+  })
+}
+
 // Runs a command on the example, with one piece of its text replaced.
 fn run_on_edited(command: Str, from: Str, to: Str) -> CommandResult {
   write_file("edited.csv", example.replace(from, to))

@@ -35,11 +35,11 @@ test "a Turkish spreadsheet's export reads the same" {
   expect read_by_seller(exported) == read_by_seller(sample)
 }
 
-test "columns are found by name, others are ignored, and a bare date means midnight" {
+test "columns are found by name, and others are ignored" {
   text = """
     note, seller ,courier_failed,cancelled_by,cancelled_at,shipped_at,placed_at,order_id
     "a gift,
-    wrapped",a,no,buyer,2026-12-16,2026-12-15,2026-12-14,7
+    wrapped",a,no,buyer,2026-12-16 00:00,2026-12-15 00:00,2026-12-14 00:00,7
     """
 
   expect read_by_seller(text)["a"] == [
@@ -61,12 +61,12 @@ test "an empty line is ignored, and so is a row whose cells are all blank" {
 
 test "other columns are ignored, whatever they're called" {
   names = each("note;note", "note; note", "a,b,c,d,e,f,g,h,i;")
-  text = "{header.replace(",", ";").trim()};{names}\n1;a;2026-12-14;;;;;1,2,3,4,5,6,7,8,9;\n"
-  expect read_by_seller(text) == read_by_seller(header + "1,a,2026-12-14,,,,\n")
+  text = "{header.replace(",", ";").trim()};{names}\n1;a;2026-12-14 10:00;;;;;1,2,3,4,5,6,7,8,9;\n"
+  expect read_by_seller(text) == read_by_seller(header + "1,a,2026-12-14 10:00,,,,\n")
 }
 
 test "a blank row above the header is ignored" {
-  expect read_by_seller(",,,,,,\n" + header + "1,a,2026-12-14,,,,\n")["a"].size == 1
+  expect read_by_seller(",,,,,,\n" + header + "1,a,2026-12-14 10:00,,,,\n")["a"].size == 1
 }
 
 // Few enough that two columns often get the same one.
@@ -119,7 +119,13 @@ test "the orders are the same however the sheet is laid out" (
 }
 
 test "an id can't be counted twice by padding it, or by putting other rows between" {
-  rows = "1,a,2026-12-14,,,,\n1,b,2026-12-14,,,,\n2,a,2026-12-14,,,,\n 1 , a ,2026-12-15,,,,\n"
+  rows = """
+    1,a,2026-12-14 10:00,,,,
+    1,b,2026-12-14 10:00,,,,
+    2,a,2026-12-14 10:00,,,,
+     1 , a ,2026-12-15 10:00,,,,
+    """
+
   expect problem(header + rows) == "order 1 of line 2 is repeated, on line 5"
 }
 
@@ -136,7 +142,8 @@ test "a column that matters can't be given twice" {
 test "the courier's flag may be written as a spreadsheet or a database writes it" {
   for (word, failed) in [("yes y true t on 1", true), ("no n false f off 0", false)] {
     for spelling in "{word} {word.upper_ascii()}".words() {
-      expect read_by_seller("{header}1,a,2026-12-14,,,,{spelling}")["a"][0].courier_failed == failed
+      sellers = read_by_seller("{header}1,a,2026-12-14 10:00,,,,{spelling}")
+      expect sellers["a"][0].courier_failed == failed
     }
   }
 }
