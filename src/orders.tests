@@ -1,4 +1,6 @@
 import tasks
+import time { TimeOfDay }
+import zone
 import ./helpers { day, header, local }
 
 const sample = header + """
@@ -116,6 +118,55 @@ test "the orders are the same however the sheet is laid out" (
   mark = if has_byte_order_mark { "\u{feff}" } else { "" }
   text = mark + laid_out(changes, each(',', ';', '\t', '|'), ending)
   expect read_by_seller(text) == read_by_seller(sample)
+}
+
+// An order from the year 0 is refused for its year.
+type PlacingDay = Date where it.year >= 1
+
+// Each way that ISO 8601 has to write a date, and a time of day that goes with it.
+table Notation  | date: Str   | time: Str {
+  calendar      | "%F"        | " %T.%3f"
+  with_t        | "%F"        | "T%T.%3f"
+  week          | "%G-W%V-%u" | "t%T.%3f"
+  ordinal       | "%Y-%j"     | " %T,%3f"
+  basic         | "%Y%m%d"    | "T%H%M%S.%3f"
+  basic_week    | "%GW%V%u"   | "T%H%M%S.%3f"
+  basic_ordinal | "%Y%j"      | "t%H%M%S.%3f"
+}
+
+fn Notation.bare(self, date: Date) -> Text { zone.format(@date, date.start_of_day()) }
+
+fn Notation.in_full(self, at: LocalTime) -> Text {
+  "\"{zone.format(@date + @time, at.date.at(at.time))}\""
+}
+
+test "the hour when an order was placed is never guessed" (date: PlacingDay) {
+  expect problem("{header}1,a,{each(Notation.all).bare(date)},,,,")
+    == "placed_at: must have a time of day, on line 2"
+}
+
+test "no moment of a day is later than an event on its bare date" (
+  date: PlacingDay,
+  at: TimeOfDay,
+) {
+  notation = each(Notation.all)
+  (placed, event) = (notation.in_full(LocalTime { date, time: at }), notation.bare(date))
+  order = read_by_seller("{header}1,a,{placed},{event},{event},buyer,")["a"][0]
+  expect order.shipped_at == local("{date} 23:59:59.999")
+  expect order.cancellation?.at == order.shipped_at
+}
+
+test "a time that's written is kept, even at midnight" (date: PlacingDay, drawn: TimeOfDay) {
+  at = LocalTime { date, time: each(drawn, TimeOfDay.from_ms_since_midnight(0)) }
+  written = each(Notation.all).in_full(at)
+  order = read_by_seller("{header}1,a,{written},{written},{written},buyer,")["a"][0]
+  expect order.placed_at == at and order.shipped_at == at and order.cancellation?.at == at
+}
+
+test "an hour with no minutes is a time of day" {
+  written = each("2026-12-14 00", "20261214T00", "2026348T00")
+  order = read_by_seller("{header}1,a,{written},{written},,,")["a"][0]
+  expect order.placed_at == local("2026-12-14 00:00") and order.shipped_at == order.placed_at
 }
 
 test "an id can't be counted twice by padding it, or by putting other rows between" {

@@ -45,11 +45,21 @@ Row = namedtuple("Row", "id order courier_failed")
 rng = random.Random(1)
 
 
+def event_after(placed, hours):
+    """One in five is at the very last moment of its day, which the file gives as a bare date."""
+    at = placed + timedelta(hours=rng.randrange(hours))
+    return datetime.combine(at.date(), time.max) if rng.random() < 0.2 else at
+
+
+def written(event):
+    return event.date() if event and event.time() == time.max else event
+
+
 def random_row(id, fault_rate, today):
     placed = datetime.combine(today, time(9)) - timedelta(minutes=rng.randrange(-2 * 1440, 95 * 1440))
     if rng.random() >= fault_rate:
-        return Row(id, Order(placed, placed + timedelta(hours=rng.randrange(24))), rng.random() < 0.05)
-    shipped, cancelled = (rng.choice([None, placed + timedelta(hours=rng.randrange(200))]) for _ in range(2))
+        return Row(id, Order(placed, event_after(placed, 24)), rng.random() < 0.05)
+    shipped, cancelled = (rng.choice([None, event_after(placed, 200)]) for _ in range(2))
     party = cancelled and rng.choice(["buyer", "seller"])
     return Row(id, Order(placed, shipped, cancelled, party), rng.random() < 0.3)
 
@@ -57,7 +67,7 @@ def random_row(id, fault_rate, today):
 def good_row(id, today):
     """An order that's placed and shipped today, at any time."""
     placed, shipped = sorted(datetime.combine(today, time(rng.randrange(24), rng.randrange(60))) for _ in range(2))
-    return Row(id, Order(placed, shipped), rng.random() < 0.05)
+    return Row(id, Order(placed, rng.choice([shipped, datetime.combine(today, time.max)])), rng.random() < 0.05)
 
 
 def random_seller(today):
@@ -163,9 +173,9 @@ def what_stood_in_the_way(earned, total, losses):
 
 def run(command, sellers, today):
     lines = [
-        [id, name, order.placed_at, order.shipped_at, order.cancelled_at, order.cancelled_by, courier_failed]
+        [id, name, placed_at, written(shipped_at), written(cancelled_at), cancelled_by, courier_failed]
         for name, rows in sellers.items()
-        for id, order, courier_failed in rows
+        for id, (placed_at, shipped_at, cancelled_at, cancelled_by), courier_failed in rows
     ]
     rng.shuffle(lines)
     with open("orders.csv", "w", newline="", encoding="utf-8") as file:
