@@ -1,6 +1,6 @@
 // Reads the marketplace's file of orders, and groups them by seller.
 import csv
-import time { Date }
+import time { Date, TimeOfDay }
 import unicode
 import zone { LocalTime }
 import ./sheet { BadFile, Column, Sheet, bad_line }
@@ -60,12 +60,32 @@ fn name_in(file: Sheet, column: Column) -> Text {
   name
 }
 
+// It reads a date with no time as midnight, so a caller has to look at `has_time_of_day`.
 fn time_in(file: Sheet, column: Column) -> LocalTime {
   LocalTime.read(file.cell(column)) else fail bad_cell(file, column, LocalTime.misfit)
 }
 
-fn optional_time_in(file: Sheet, column: Column) -> LocalTime? {
-  if file.cell(column).is_empty() { none } else { time_in(file, column) }
+// However ISO 8601 writes a date, one of these comes between it and its time.
+const time_separators = ascii_set("Tt ")
+
+fn has_time_of_day(written: Str) -> Bool { written.find_in(time_separators) is not none }
+
+// The deadline depends on the hour, so a date alone won't do.
+fn placing_time_in(file: Sheet, column: Column) -> LocalTime {
+  at = time_in(file, column)
+  if not has_time_of_day(file.cell(column)) {
+    fail bad_cell(file, column, "must have a time of day")
+  }
+
+  at
+}
+
+const last_moment = TimeOfDay { hour: 23, minute: 59, second: 59, ms: 999 }
+
+fn event_time_in(file: Sheet, column: Column) -> LocalTime? {
+  if file.cell(column).is_empty() { return none }
+  at = time_in(file, column)
+  if has_time_of_day(file.cell(column)) { at } else { LocalTime { ..at, time: last_moment } }
 }
 
 fn party_in(file: Sheet, column: Column) -> Party? {
@@ -88,9 +108,9 @@ fn decode(file: Sheet) -> Row {
   Row {
     order_id: name_in(file, :order_id),
     seller: name_in(file, :seller),
-    placed_at: time_in(file, :placed_at),
-    shipped_at: optional_time_in(file, :shipped_at),
-    cancelled_at: optional_time_in(file, :cancelled_at),
+    placed_at: placing_time_in(file, :placed_at),
+    shipped_at: event_time_in(file, :shipped_at),
+    cancelled_at: event_time_in(file, :cancelled_at),
     cancelled_by: party_in(file, :cancelled_by),
     courier_failed: flag_in(file, :courier_failed),
   }
