@@ -79,6 +79,11 @@ def age(row, today):
     return (today - row.order.placed_at.date()).days
 
 
+def is_passed_over(row, today):
+    events = [row.order.shipped_at, row.order.cancelled_at]
+    return 0 <= age(row, today) <= 89 and any(at and at.date() > today for at in events)
+
+
 def points(row, today):
     """What an order earns and loses."""
     weight = 3 - age(row, today) // 30 if 0 <= age(row, today) < 90 else 0
@@ -153,6 +158,8 @@ def expected_letter(rows, today):
         yield what_stood_in_the_way(earned, total, [lost for lost, _ in faults])
     if exempt := sorted(row.id for row in rows if kind(row, today) == KINDS["exempt"]):
         yield f"Not held against you, as the courier failed: {', '.join(exempt)}."
+    if passed_over := sorted(row.id for row in rows if is_passed_over(row, today)):
+        yield f"Passed over, as it's dated after this day: the shipping or cancelling of {', '.join(passed_over)}."
 
     if now == "gold":
         yield "There's no higher badge."
@@ -189,6 +196,12 @@ def compare(sellers, today):
     return {name: cells for name, *cells in (re.split("  +", line) for line in table)}
 
 
+def letters(sellers, today):
+    """Each letter's seller and text, in the order that they're printed."""
+    parts = re.split(rf"^== (.*), on {today} ==$", run("explain", sellers, today), flags=re.M)[1:]
+    return list(zip(parts[::2], parts[1::2]))
+
+
 def check_comparison(sellers, table, today):
     assert list(table) == sorted(sellers, key=lambda name: (-Fraction(*fraction(sellers[name], today)), name))
     for name, rows in sellers.items():
@@ -199,16 +212,18 @@ def check_comparison(sellers, table, today):
 def check_summary(sellers, table, today):
     changes = Counter(cells[5] for cells in table.values())
     later = sum(age(row, today) < 0 for rows in sellers.values() for row in rows)
+    passed_over = sum(is_passed_over(row, today) for rows in sellers.values() for row in rows)
     assert run("compare", sellers, today).split("\n\n")[1].splitlines() == [
         f"Badges on {today}: {changes['up']} up, {changes['down']} down, {changes['same']} same.",
         f"Left out: {counted(later, 'order')} placed after that day.",
+        f"Passed over: the shipping or cancelling of {counted(passed_over, 'order')}, dated after that day.",
     ]
 
 
 def check_letters(sellers, table, today):
-    letters = re.split(rf"^== (.*), on {today} ==$", run("explain", sellers, today), flags=re.M)[1:]
-    assert letters[::2] == list(table)
-    for name, letter in zip(letters[::2], letters[1::2]):
+    told = letters(sellers, today)
+    assert [name for name, _ in told] == list(table)
+    for name, letter in told:
         lines = [re.sub("  +", "  ", line) for line in letter.splitlines() if line]
         expected = list(expected_letter(sellers[name], today))
         assert lines == expected, "\n".join([letter, *expected])
@@ -249,6 +264,22 @@ def check_faultless_orders(sellers, table, today):
         assert Fraction(after[name][2]) >= Fraction(cells[2]), name
 
 
+def check_mistyped_years(sellers, today):
+    """Moves one event of an order to 2072. If that changes its points, the letter has to name the order."""
+    rows = {name: rng.choice(own) for name, own in sellers.items()}
+    mistyped = {}
+    for name, row in rows.items():
+        if events := [event for event in ("shipped_at", "cancelled_at") if getattr(row.order, event)]:
+            event = rng.choice(events)
+            at = getattr(row.order, event).replace(year=2072)
+            mistyped[name] = [row._replace(order=row.order._replace(**{event: at}))]
+    harmed = [name for name, [row] in mistyped.items() if points(row, today) != points(rows[name], today)]
+    assert harmed, "the sample should have a mistake that matters"
+    told = dict(letters(mistyped, today))
+    for name in harmed:
+        assert f"the shipping or cancelling of {rows[name].id}.\n" in told[name], told[name]
+
+
 def check_day(today, count):
     print(f"checking {today}", flush=True)
     sellers = {f'Şen, "{n}"': random_seller(today) for n in range(count)}
@@ -259,6 +290,7 @@ def check_day(today, count):
     check_the_promise(sellers, table, today)
     check_exempt_orders(sellers, table, today)
     check_faultless_orders(sellers, table, today)
+    check_mistyped_years(sellers, today)
 
 
 def main():
