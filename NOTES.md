@@ -8,7 +8,6 @@ SPEC.md gives no numbers and no file format, so all of them were chosen here. Th
 - **Are the feast days right?** The dates of Ramazan and Kurban Bayramı for 2024 to 2030 weren't checked against the official calendar, so one could be a day out. Their eves, and any days that the government adds, count as working days.
 - **Should a badge be promised when the calendar has run out?** It is here. But a new order is due in a year that the old system doesn't know from 15:00 on 30 December 2030, and on any day outside 2024 to 2030. Adding the promised orders then refuses the run, until that year is added. The alternative is to withhold the promise on those days.
 - **Can the export give a seller's id in place of a name?** "Ege Zeytin" with an invisible character, a doubled space or other capitals is a second seller here, who takes those rows' faults with no warning. Merging such names could put one seller's faults on another.
-- **Should an event that's dated after the day be reported?** It's passed over in silence here, so that an earlier day can be scored. But a shipping date of 2072, mistyped for 2027, makes a prompt order late, and a seller's cancellation that's mistyped in that way costs nothing.
 
 ## What must always hold
 1. Adding a faultless order never lowers my score.
@@ -19,20 +18,22 @@ SPEC.md gives no numbers and no file format, so all of them were chosen here. Th
 6. A handful of orders can't win a badge.
 7. My orders are classified just as the old system classifies them.
 8. No order is judged by a guess at the hour when it was placed.
+9. If a shipping or cancelling of my recent orders is passed over, my letter names that order.
 
 ## Other rules that a user would notice
 - An order is due by the end of the working day after work can begin. That's the day it's placed, if that's a working day and it's before 15:00, and otherwise the next working day. Working days are Monday to Friday, less national holidays and feasts.
 - An unshipped order is late as soon as its last day has passed, even if the buyer then cancels it. One that the buyer cancels after shipping is judged by its shipping. A seller's cancellation counts even after shipping.
 - If a recent order's deadline falls in a year whose feast days aren't in legacy/seller_rating.py, the run is refused. Add the year to `FEASTS`, and its days to test/plain_rules.py. `FEASTS` holds one of each feast for a year, which won't do for 2033, with its two Ramazan Bayramı.
 - An order's age counts calendar days from the day it was placed.
-- Shipping or cancelling that's dated after the day hasn't happened yet. Orders placed after it are left out, and both commands say how many. A courier's failure has no date, so it always applies.
+- An order is reported as passed over once, even if both of its events are after the day, and even if it's exempt or its points wouldn't change.
+- Orders placed after the day are left out, and both commands say how many. A courier's failure has no date, so it always applies.
 - One bad row refuses the whole file: an event before its order was placed, half of a cancellation, a time with a zone, or an id that its seller has already used. Two sellers may share an id.
 - A `placed_at` with no time refuses the file, whatever the order's age. An hour with no minutes counts as a time.
 - A shipping with no time comes after a buyer's cancellation that has a time on the same day, so that order counts as cancelled before shipping. If neither has a time, the shipping comes first.
 - Extra columns are ignored, whatever they're called, and so are blank lines and rows whose cells are all blank, even above the header. Any other row with the wrong number of cells is a bad row. A column that matters can't be given twice.
 - The separator is whichever of comma, semicolon, tab and bar finds the columns in the header. `courier_failed` may also be true or false, y or n, t or f, on or off, or 1 or 0, in either case.
 - Spaces of any kind around a cell are dropped, and an accented letter is the same whether it's written as one character or two. Otherwise sellers and ids are told apart by their exact text, so "Işık" and "ışık" are two sellers. `--seller` is read in the same way.
-- Sellers are listed by score, best first, and then by the bytes of their names. Faults are listed costliest first, then newest first, and then by id.
+- Sellers are listed by score, best first, and then by the bytes of their names. Faults are listed costliest first, then newest first, and then by id. Exempt and passed-over orders are listed by the bytes of their ids.
 - Fractions aren't reduced, so that both numbers can be traced to orders.
 - The good orders that earn a badge are placed and shipped on the day, whether or not it's a working day.
 - The number of good orders holds for that day alone, since orders age and fall due overnight.

@@ -35,10 +35,16 @@ fn summary(standings: [Standing], today: Date) -> Text {
   counts = Change.all.map(kind => "{standings.count(each => change(each) == kind)} {kind.name}")
   var text = "Badges on {today}: {counts.join(", ")}.\n"
 
-  // A mistyped date would otherwise drop an order unnoticed.
+  // A mistyped date would otherwise drop an order, or one of its events, unnoticed.
   later = standings.sum(each => each.not_placed_yet)
   if later > 0 {
     text += "Left out: {later.with_noun("order", "orders")} placed after that day.\n"
+  }
+
+  passed_over = standings.sum(each => each.passed_over.size)
+  if passed_over > 0 {
+    orders = passed_over.with_noun("order", "orders")
+    text += "Passed over: the shipping or cancelling of {orders}, dated after that day.\n"
   }
 
   text

@@ -79,10 +79,18 @@ fn held_back(standing: Standing, next: Goal?) -> Text {
   text
 }
 
+fn listed(ids: [Text]) -> Text { printf.replace_control_chars(ids.sorted().join(", ")) }
+
 fn exemptions(standing: Standing) -> Text {
-  ids = standing.recent.filter(order => order.verdict() is :exempt).map(order => order.id).sorted()
+  ids = standing.recent.filter(order => order.verdict() is :exempt).map(order => order.id)
   if ids.is_empty() { return "" }
-  "Not held against you, as the courier failed: {printf.replace_control_chars(ids.join(", "))}.\n"
+  "Not held against you, as the courier failed: {listed(ids)}.\n"
+}
+
+fn passed_over(standing: Standing) -> Text {
+  ids = standing.passed_over
+  if ids.is_empty() { return "" }
+  "Passed over, as it's dated after this day: the shipping or cancelling of {listed(ids)}.\n"
 }
 
 fn way_up(next: Goal?) -> Text {
@@ -96,7 +104,7 @@ pub fn report(standing: Standing, today: Date) -> Text {
   paragraphs = [
     headline(standing, today),
     points_table(standing),
-    held_back(standing, next) + exemptions(standing),
+    held_back(standing, next) + exemptions(standing) + passed_over(standing),
     way_up(next),
   ]
 

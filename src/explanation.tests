@@ -1,10 +1,19 @@
 import ./helpers { classified, day, good_today }
 import ./old_system { OldRating }
 
-fn told(recent: List<ClassifiedOrder>, seller: Str = "a") -> Text {
+fn told(recent: List<ClassifiedOrder>, seller: Str = "a", passed_over: [Text] = []) -> Text {
   old_rating = OldRating { percent: 0, badge: :no_badge }
   score = Score.of(recent)
-  standing = Standing { seller, old_rating, score, recent, too_old: 0, not_placed_yet: 2 }
+  standing = Standing {
+    seller,
+    old_rating,
+    score,
+    recent,
+    too_old: 0,
+    not_placed_yet: 2,
+    passed_over,
+  }
+
   report(standing, day("2027-01-06"))
 }
 
@@ -32,6 +41,7 @@ test "a seller with gold still sees each fault" {
 
 test "a name or an id can't forge a line, or control the terminal" {
   late = classified(:late, 0, "x\nforged\u{1b}")
-  text = told([late, ClassifiedOrder { ..late, courier_failed: true }], "a\nforged\u{1b}")
+  text =
+    told([late, ClassifiedOrder { ..late, courier_failed: true }], "a\nforged\u{1b}", [late.id])
   expect not text.contains("\nforged") and not text.contains("\u{1b}")
 }

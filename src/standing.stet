@@ -12,6 +12,7 @@ pub data Standing {
   recent: List<ClassifiedOrder>,
   too_old: Size,
   not_placed_yet: Size,
+  passed_over: List<Text>,  // the ids of the recent orders that have an event after the day
 }
 
 // The orders of the last 90 days, in the order that they were given.
@@ -34,6 +35,7 @@ pub spec fn Standing.is_of(self, seller: Str, orders: [Order], today: Date) -> B
     and @score.lost == @recent.sum(order => order.lost())
     and @too_old == orders.count(order => order.age_in_days(today) >= 90)
     and @recent.size + @too_old + @not_placed_yet == orders.size
+    and @passed_over == given.filter(order => order.has_event_after(today)).map(order => order.id)
 }
 
 // True if the outcomes, the deadlines and the old rating are what the old system said of these
@@ -60,6 +62,10 @@ pub fn Standing.of(seller: Str, orders: [Order], today: Date) -> Standing {
 
   // The others have no weight, and may be from a year that the old system can't classify.
   in_window = orders.filter(order => 0 <= order.age_in_days(today) < window_days)
+  passed_over = in_window.filter(order => order.has_event_after(today)).map(order => order.id)
+  prove in_window == recent_of(orders, today)
+  prove passed_over
+    == recent_of(orders, today).filter(order => order.has_event_after(today)).map(order => order.id)
 
   var recent = List<ClassifiedOrder>()
   for at, classification in OldSystem.classify(in_window, today) {
@@ -80,6 +86,7 @@ pub fn Standing.of(seller: Str, orders: [Order], today: Date) -> Standing {
     recent,
     too_old: orders.count(order => order.age_in_days(today) >= window_days),
     not_placed_yet: orders.count(order => order.age_in_days(today) < 0),
+    passed_over,
   }
 }
 
