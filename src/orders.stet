@@ -46,7 +46,7 @@ pub fn Order.has_event_after(self, day: Date) -> Bool {
     or (@cancellation is some(event) and event.at.date.is_after(day))
 }
 
-data Row {
+type Row {
   order_id: Text,
   seller: Text,
   placed_at: LocalTime,
@@ -55,6 +55,9 @@ data Row {
   cancelled_by: Party?,
   courier_failed: Bool,
 }
+  claim is_name(@order_id) and is_name(@seller)
+
+spec fn is_name(text: Str) -> Bool { not text.is_empty() }
 
 fn bad_cell(file: Sheet, column: Column, problem: Str) -> BadFile {
   bad_line(file.line(), "{column.name}: {problem}")
