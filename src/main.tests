@@ -270,6 +270,32 @@ test "a bare date is passed over if it's tomorrow's, and an address may wrap" wi
   })
 }
 
+test "stray quotes in the ids can't hide a cancellation" with scenarios {
+  rows = """
+    "A1,Ege,2027-01-04 10:00,2027-01-04 12:00,,,
+    A2,Ege,2027-01-04 10:00,,2027-01-04 12:00,seller,
+    A3",Ege,2027-01-04 10:00,2027-01-04 12:00,,,
+    A4,Ege,2027-01-04 10:00,2027-01-04 12:00,,,
+    """
+
+  with_tool(() => {
+    expect run_on_rows("compare", rows)
+      == refusal(1, "order_id: can't hold a line break, on line 2")
+  })
+}
+
+test "stray quotes in the sellers can't merge two orders" with scenarios {
+  rows = """
+    A0,Ege,2027-01-04 10:00,2027-01-04 12:00,,,
+    A1,"Ege,2027-01-04 10:00,2027-01-04 12:00,,,
+    A2,Ege",2027-01-04 10:00,,2027-01-04 12:00,seller,
+    """
+
+  with_tool(() => {
+    expect run_on_rows("compare", rows) == refusal(1, "seller: can't hold a line break, on line 3")
+  })
+}
+
 // Runs a command on the example, with one piece of its text replaced.
 fn run_on_edited(command: Str, from: Str, to: Str) -> CommandResult {
   write_file("edited.csv", example.replace(from, to))
