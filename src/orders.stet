@@ -57,7 +57,9 @@ type Row {
 }
   claim is_name(@order_id) and is_name(@seller)
 
-spec fn is_name(text: Str) -> Bool { not text.is_empty() }
+spec fn is_name(text: Str) -> Bool {
+  text.size > 0 and every byte in text.bytes { byte != '\n' and byte != '\r' }
+}
 
 fn bad_cell(file: Sheet, column: Column, problem: Str) -> BadFile {
   bad_line(file.line(), "{column.name}: {problem}")

@@ -225,6 +225,33 @@ test "a bad row is refused, with its line" {
   }
 }
 
+test "no order vanishes between two stray quotes, whichever cells they're at" {
+  var rows = csv.rows(sample.replace(",,,,,,\n", ""), ',')
+  (width, order_count) = (rows[0].size, rows.size - 1)
+
+  // Each column has a turn at the end of the line.
+  last_column = each(0..width)
+  for edit row in rows { row.swap(last_column, width - 1) }
+
+  opening = each(0..rows.size * width)
+  closing = each(opening..rows.size * width)
+  rows[opening / width][opening % width].insert(0, "\"")
+  rows[closing / width][closing % width].add("\"")
+  text = rows.map(row => row.join(",")).join(each("\n", "\r\n", "\r"))
+  sellers = read_by_seller(text) catch _ { return }
+  expect sellers.values().sum(own => own.size) == order_count
+}
+
+test "a line break is refused inside an id or a name, and dropped at its ends" {
+  cut = each("\n", "\r", "\r\n")
+  rest = "2026-12-14 10:00,,,,\n"
+  expect problem("{header}\"1{cut}2\",a,{rest}") == "order_id: can't hold a line break, on line 2"
+  expect problem("{header}\"1{cut}\",\"a{cut}b\",{rest}")
+    == "seller: can't hold a line break, on line 2"
+  expect read_by_seller("{header}\"{cut}1{cut}\",\"{cut}a{cut}\",{rest}")
+    == read_by_seller("{header}1,a,{rest}")
+}
+
 test "a damaged file is read or refused, and never hangs" (position: u16, new_byte: u8?) {
   var input = copy sample.bytes
   index = Int(position) % input.size
