@@ -27,12 +27,12 @@ SPEC.md gives no numbers and no file format, so all of them were chosen here. Th
 - An order's age counts calendar days from the day it was placed.
 - An order is reported as passed over once, even if both of its events are after the day, and even if it's exempt or its points wouldn't change.
 - Orders placed after the day are left out, and both commands say how many. A courier's failure has no date, so it always applies.
-- One bad row refuses the whole file: an event before its order was placed, half of a cancellation, a time with a zone, or an id that its seller has already used. Two sellers may share an id.
+- One bad row refuses the whole file: an event before its order was placed, half of a cancellation, a time with a zone, a line feed or carriage return inside an id or a name, or an id that its seller has already used. The message gives the line where the row starts. Two sellers may share an id.
 - A `placed_at` with no time refuses the file, whatever the order's age. An hour with no minutes counts as a time.
 - A shipping with no time comes after a buyer's cancellation that has a time on the same day, so that order counts as cancelled before shipping. If neither has a time, the shipping comes first.
 - Extra columns are ignored, whatever they're called, and so are blank lines and rows whose cells are all blank, even above the header. Any other row with the wrong number of cells is a bad row. A column that matters can't be given twice.
 - The separator is whichever of comma, semicolon, tab and bar finds the columns in the header. `courier_failed` may also be true or false, y or n, t or f, on or off, or 1 or 0, in either case.
-- Spaces of any kind around a cell are dropped, and an accented letter is the same whether it's written as one character or two. Otherwise sellers and ids are told apart by their exact text, so "Işık" and "ışık" are two sellers. `--seller` is read in the same way.
+- Spaces of any kind and line breaks around a cell are dropped, and an accented letter is the same whether it's written as one character or two. Otherwise sellers and ids are told apart by their exact text, so "Işık" and "ışık" are two sellers. `--seller` is read in the same way.
 - Sellers are listed by score, best first, and then by the bytes of their names. Faults are listed costliest first, then newest first, and then by id. Exempt and passed-over orders are listed by the bytes of their ids.
 - Fractions aren't reduced, so that both numbers can be traced to orders.
 - The good orders that earn a badge are placed and shipped on the day, whether or not it's a working day.

@@ -72,6 +72,9 @@ pub fn plain_name(written: Str) -> Text { unicode.nfc(unicode.trim(written)) }
 fn name_in(file: Sheet, column: Column) -> Text {
   name = plain_name(file.cell(column))
   if name.is_empty() { fail bad_cell(file, column, "can't be blank") }
+
+  // Two stray quotes make one cell of all the rows between them.
+  if name.has('\n') or name.has('\r') { fail bad_cell(file, column, "can't hold a line break") }
   name
 }
 
