@@ -1,13 +1,12 @@
 # Notes
 
-## Open questions for the owner
-SPEC.md gives no numbers and no file format, so all of them were chosen here. These most need a look:
-- **Are the numbers right?** An order weighs 3, 2 or 1 as it ages through 90 days, a cancellation costs twice a late order, every seller starts 6 points behind, and the badges take 80%, 90% and 95%.
-- **Does any courier failure excuse any fault?** It does here, since the file doesn't say what the courier did. A seller who shipped late is excused even if the courier only lost the parcel afterwards, and so is one who cancelled before any courier had it.
-- **Is a promptly shipped order exempt if its courier failed?** Here it keeps its credit. Leaving it out would lower the score, and so count against the seller.
-- **Are the feast days right?** The dates of Ramazan and Kurban Bayramı for 2024 to 2030 weren't checked against the official calendar, so one could be a day out. Their eves, and any days that the government adds, count as working days.
-- **Should a badge be promised when the calendar has run out?** It is here. But a new order is due in a year that the old system doesn't know from 15:00 on 30 December 2030, and on any day outside 2024 to 2030. Adding the promised orders then refuses the run, until that year is added. The alternative is to withhold the promise on those days.
-- **Can the export give a seller's id in place of a name?** "Ege Zeytin" with an invisible character, a doubled space or other capitals is a second seller here, who takes those rows' faults with no warning. Merging such names could put one seller's faults on another.
+## The owner's answers
+No question is open.
+- **The weights, the caution and the bars stand.**
+- **Any courier failure excuses any fault,** a cancellation before shipping too. A prompt order keeps its credit.
+- **The feast dates stand,** though they're unchecked. Eves, and days that the government adds, count as working days.
+- **A badge is still promised at the calendar's end,** and a run that needs an unknown year is refused. A new order needs one from 15:00 on 30 December 2030, and on any day outside 2024 to 2030.
+- **Names that differ by capitals, inner spaces or invisible characters remain different sellers.** `seller` may hold an id instead.
 
 ## What must always hold
 1. Adding a faultless order never lowers my score.
