@@ -219,8 +219,8 @@ fn read_rows(text: Str) -> Map<Text, List<Order>> {
   var file = Sheet.open(text, sheet.separator_of(text))
   var sellers = Map<Text, List<Order>>(), first_lines = Map<(Text, Text), Int>()
   while file.next() {
-    invariant no_row_was_skipped()
-    invariant is_grouped(sellers, rows_read())
+    invariant no_row_was_skipped()              // Each row so far was decoded.
+    invariant is_grouped(sellers, rows_read())  // Each is now an order of its own seller.
     invariant every row in rows_read() { first_lines.has((row.seller, row.order_id)) }
     invariant rows_read().all_distinct(row => (row.seller, row.order_id))
 
