@@ -1,7 +1,9 @@
 # Notes
 
+## Open question
+- **May a forecast be refused if it would end after 9999-12-31?** The ticket gives no such limit, but no later date can be written or given to `explain`. For now it's a wrong `--days`, with exit code 2.
+
 ## The owner's answers
-No question is open.
 - **The weights, the caution and the bars stand.**
 - **Any courier failure excuses any fault,** a cancellation before shipping too. A prompt order keeps its credit.
 - **The feast dates stand,** though they're unchecked. Eves, and days that the government adds, count as working days.
@@ -18,6 +20,9 @@ No question is open.
 7. My orders are classified just as the old system classifies them.
 8. No order is judged by a guess at the hour when it was placed.
 9. If a shipping or cancelling of my recent orders is passed over, my letter names that order.
+10. If what a forecast supposes comes true, `explain` gives me its points and badge on each later day that it can score, and the badge changes on no day that the table omits.
+11. Each of a forecast's two stated paces does what it says, as does any higher pace, and no lower one does.
+12. Adding a faultless order never lowers my forecast score on any day, and adding an exempt one changes no score or pace in anyone's forecast.
 
 ## Other rules that a user would notice
 - An order is due by the end of the working day after work can begin. That's the day it's placed, if that's a working day and it's before 15:00, and otherwise the next working day. Working days are Monday to Friday, less national holidays and feasts.
@@ -25,14 +30,19 @@ No question is open.
 - If a recent order's deadline falls in a year whose feast days aren't in legacy/seller_rating.py, the run is refused. Add the year to `FEASTS`, and its days to test/plain_rules.py. `FEASTS` holds one of each feast for a year, which won't do for 2033, with its two Ramazan Bayramı.
 - An order's age counts calendar days from the day it was placed.
 - An order is reported as passed over once, even if both of its events are after the day, and even if it's exempt or its points wouldn't change.
-- Orders placed after the day are left out, and both commands say how many. A courier's failure has no date, so it always applies.
+- Orders placed after the day are left out, and every command says how many. A courier's failure has no date, so it always applies.
 - One bad row refuses the whole file: an event before its order was placed, half of a cancellation, a time with a zone, a line feed or carriage return inside an id or a name, or an id that its seller has already used. The message gives the line where the row starts. Two sellers may share an id.
 - A `placed_at` with no time refuses the file, whatever the order's age. An hour with no minutes counts as a time.
 - A shipping with no time comes after a buyer's cancellation that has a time on the same day, so that order counts as cancelled before shipping. If neither has a time, the shipping comes first.
 - Extra columns are ignored, whatever they're called, and so are blank lines and rows whose cells are all blank, even above the header. Any other row with the wrong number of cells is a bad row. A column that matters can't be given twice.
 - The separator is whichever of comma, semicolon, tab and bar finds the columns in the header. `courier_failed` may also be true or false, y or n, t or f, on or off, or 1 or 0, in either case.
 - Spaces of any kind and line breaks around a cell are dropped, and an accented letter is the same whether it's written as one character or two. Otherwise sellers and ids are told apart by their exact text, so "Işık" and "ışık" are two sellers. `--seller` is read in the same way.
-- Sellers are listed by score, best first, and then by the bytes of their names. Faults are listed costliest first, then newest first, and then by id. Exempt and passed-over orders are listed by the bytes of their ids.
+- Sellers are listed by score, best first, and then by the bytes of their names. Faults are listed costliest first, then newest first, and then by id. Exempt and passed-over orders, and a forecast's orders of one deadline, are listed by the bytes of their ids.
 - Fractions aren't reduced, so that both numbers can be traced to orders.
 - The good orders that earn a badge are placed and shipped on the day, whether or not it's a working day.
 - The number of good orders holds for that day alone, since orders age and fall due overnight.
+- A forecast's table has a row for today, for each day whose badge differs from the day before's, and for the last day. No day appears twice.
+- An order that isn't due yet isn't exempt, even if its courier failed. A forecast counts it as good from tomorrow, and in the seller's own pace. It's exempt only in "With all of that late", which scores today with those orders late.
+- The pace that keeps a badge is the least at which no day of the forecast has a lower badge than today's. A seller with no badge isn't given one. The pace for the next badge is the least at which the last day has that badge or better, whatever happens on the way.
+- Those two paces don't depend on `--pace`, and may be 0. They, and a seller's own pace, may be above the limit of `--pace`.
+- A forecast needs only the feast days that `explain` needs today, so it may run into a year that `explain` can't score.
