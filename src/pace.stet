@@ -1,0 +1,15 @@
+// What new good orders earn, if they come at a steady pace. A pace is a number of orders per 30
+// days, and days are counted from today, which is day 0.
+
+pub type Day = Int where 0 <= it <= 90
+
+// How many new orders have been placed in all, by the end of a day.
+fn placed_by(day: Int, pace: Int) -> Int {
+  if day > 0 { day * pace / 30 } else { 0 }
+}
+
+// What all the new orders so far are worth on a day.
+pub fn new_points(day: Day, pace: Int) -> Int {
+  // Each starts with 3 points, and drops one at 30 days old and another at 60. None reaches 90.
+  3 * placed_by(day, pace) - placed_by(day - 30, pace) - placed_by(day - 60, pace)
+}
