@@ -1,13 +1,16 @@
 // seller-badges compare ORDERS [--today DATE]
 // seller-badges explain ORDERS [--seller NAME] [--today DATE]
+// seller-badges forecast ORDERS [--seller NAME] [--today DATE] [--days N] [--pace N]
 import cli
 import io
 import system
 import time { Date }
 import ./comparison
 import ./explanation
+import ./forecast { Days }
 import ./old_system { UnknownYear }
 import ./orders { Order }
+import ./outlook
 import ./sheet { BadFile }
 import ./standing { Standing }
 
@@ -21,17 +24,31 @@ data Options {
 type Today = Date where it.year >= 1, "can't be in the year 0"
 
 type Command =
-  | compare(orders: cli.File)           // list each seller's old and new badge
-  | explain(orders: cli.File, Explain)  // tell each seller what held them back, and the way up
+  | compare(orders: cli.File)              // list each seller's old and new badge
+  | explain(orders: cli.File, Explain)     // tell each seller what held them back, and the way up
+  | forecast(orders: cli.File, LookAhead)  // tell each seller how their badge will change
 
 data Explain {
   seller: Text?,  // explain only this seller's score
 }
 
+data LookAhead {
+  seller: Text?,    // forecast only this seller's badge
+  days: Days = 30,  // how far to look ahead
+  pace: Pace?,      // new good orders per 30 days (default: each seller's own, of the last 30 days)
+}
+
+type Pace = Int where 0 <= it <= 1_000_000
+
 Options is cli.Cli { today as "--today DATE", command as "COMMAND" }
 Explain is cli.Cli { seller as "--seller NAME" }
 
+LookAhead is cli.Cli {
+  seller as "--seller NAME", days as "--days N", pace as "--pace N"
+}
+
 type UnknownSeller { name: Text }
+type PastTheCalendar {}
 
 // Turkey has kept to UTC+3 all year since 2016.
 fn date_in_turkey(now: Moment) -> Date { time.date(now + 3h) }
@@ -44,6 +61,21 @@ fn read_sellers(file: cli.File) -> Map<Text, List<Order>> {
   }
 
   orders.read_by_seller(io.read_text(file.path()))
+}
+
+// The standings of the sellers who get a letter, in the order of their letters.
+fn chosen(sellers: Map<Text, List<Order>>, only: Text?, today: Date) -> List<Standing> {
+  if only is some(name) {
+    own_orders = sellers.get(name) else fail UnknownSeller { name }
+    return [Standing.of(name, own_orders, today)]
+  }
+
+  standings = standing.ranking(sellers, today)
+  prove every seller, _ in sellers {
+    any each in standings { each.seller == seller }
+  }
+
+  standings
 }
 
 fn explain(sellers: Map<Text, List<Order>>, only: Text?, today: Date) -> Text {
@@ -59,17 +91,17 @@ fn explain(sellers: Map<Text, List<Order>>, only: Text?, today: Date) -> Text {
     }
   }
 
-  if only is some(name) {
-    own_orders = sellers.get(name) else fail UnknownSeller { name }
-    return explanation.report(Standing.of(name, own_orders, today), today)
-  }
+  chosen(sellers, only, today).map(each => explanation.report(each, today)).join("\n")
+}
 
-  standings = standing.ranking(sellers, today)
-  prove every seller, _ in sellers {
-    any each in standings { each.seller == seller }
-  }
-
-  standings.map(each => explanation.report(each, today)).join("\n")
+fn look_ahead(
+  sellers: Map<Text, List<Order>>,
+  only: Text?,
+  today: Date,
+  days: Days,
+  pace: Pace?,
+) -> Text {
+  chosen(sellers, only, today).map(each => outlook.report(each, today, days, pace)).join("\n")
 }
 
 fn report(command: Command, today: Date) -> Text {
@@ -77,6 +109,11 @@ fn report(command: Command, today: Date) -> Text {
     :compare(file) => comparison.report(standing.ranking(read_sellers(file), today), today)
     :explain(file, choice) => {
       explain(read_sellers(file), choice.seller.map(name => orders.plain_name(name)), today)
+    }
+    :forecast(file, choice) => {
+      if today.plus_days(choice.days) is none { fail PastTheCalendar {} }
+      only = choice.seller.map(name => orders.plain_name(name))
+      look_ahead(read_sellers(file), only, today, choice.days, choice.pace)
     }
   }
 }
@@ -115,6 +152,7 @@ fn main() -> u8 {
           "the old system doesn't have the feast days of {unknown.year}, so it can't classify",
         )
       }
+      PastTheCalendar(_) => stop(2, "--days: the forecast can't end after the year 9999")
       io.Error(failure) => stop(2, "{failure}")
     }
   }

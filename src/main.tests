@@ -404,3 +404,101 @@ test "a reader that goes away ends the tool with 141" with scenarios {
     expect process.wait_for_exit(1m) == 141
   })
 }
+
+// Rows for orders that were placed and shipped on one day, with ids that count from 1.
+fn prompt_rows(count: Int, prefix: Str, seller: Str, date: Str) -> Text {
+  var rows = ""
+  for number in 1..=count {
+    rows += "{prefix}{number},{seller},{date} 09:00,{date} 16:00,,,\n"
+  }
+
+  rows
+}
+
+test "a forecast shows each badge that's lost as the orders age" with scenarios {
+  expected = """
+    == Ege Zeytin, forecast on 2027-01-06 ==
+    At 0 good orders per 30 days, with no new faults:
+
+    Day          Points  Score  Badge
+    2027-01-06  114/120  95.0%  gold
+    2027-01-09    76/82  92.6%  silver
+    2027-02-08    38/44  86.3%  bronze
+    2027-03-10      0/6   0.0%  no badge
+    2027-04-06      0/6   0.0%  no badge
+
+    """
+
+  with_tool(() => {
+    rows = prompt_rows(38, "E", "Ege Zeytin", "2026-12-10")
+    expect run_on_rows("forecast --days 90 --pace 0", rows) == CommandResult { stdout: expected }
+  })
+}
+
+test "a forecast shows a badge that's lost for one day" with scenarios {
+  expected = """
+    == Ege Zeytin, forecast on 2027-01-06 ==
+    At 129 good orders per 30 days, with no new faults:
+
+    Day          Points  Score  Badge
+    2027-01-06  114/120  95.0%  gold
+    2027-01-09  112/118  94.9%  silver
+    2027-01-10  127/133  95.4%  gold
+    2027-02-05  463/469  98.7%  gold
+
+    """
+
+  with_tool(() => {
+    rows = prompt_rows(38, "E", "Ege Zeytin", "2026-12-10")
+    expect run_on_rows("forecast --pace 129", rows) == CommandResult { stdout: expected }
+  })
+}
+
+test "forecast chooses and orders the sellers as explain does" with scenarios {
+  with_tool(() => {
+    for choice in ["", "--seller ' C\u{327}ınar Kitap'"] {
+      explained = run_command("explain orders.csv --today 2027-01-06 {choice}").stdout
+      forecast = run_command("forecast orders.csv --today 2027-01-06 {choice}").stdout
+      expect forecast.contains("== Çınar Kitap, forecast on 2027-01-06 ==\n")
+      expect forecast.replace(", forecast on", ", on")
+          .lines()
+          .filter(line => line.starts_with("=="))
+        == explained.lines().filter(line => line.starts_with("=="))
+    }
+  })
+}
+
+test "forecast fails as explain does" with scenarios {
+  with_tool(() => {
+    write_file("bad.csv", header + "1,,2027-01-04 10:00,,,,\n")
+    write_file("late.csv", header + "1,a,2031-01-06 10:00,,,,\n")
+    for arguments in ["bad.csv", "late.csv --today 2031-01-06", "orders.csv --seller Ege", "x"] {
+      refused = run_command("explain {arguments}")
+      expect refused.exit_code != 0 and run_command("forecast {arguments}") == refused
+    }
+  })
+}
+
+test "--days and --pace take only whole numbers in their ranges" with scenarios {
+  with_tool(() => {
+    for (option, values) in [
+      ("--days", ["0", "91", "-1", "1.5", "week", "''"]),
+      ("--pace", ["-1", "1000001", "1.5", "1e3", "1,000", "99999999999999999999"]),
+    ] {
+      for value in values {
+        refused = run_command("forecast orders.csv --today 2027-01-06 {option} {value}")
+        expect refused.exit_code == 2 and refused.stdout == "" and refused.stderr.contains(option)
+      }
+
+      expect run_command("explain orders.csv --today 2027-01-06 {option} 1").exit_code == 2
+    }
+  })
+}
+
+test "a forecast may end on the last date that can be written, and no later" with scenarios {
+  with_tool(() => {
+    expect run_command("forecast orders.csv --today 9999-12-01").stdout.contains("\n9999-12-31 ")
+    expect run_command("forecast orders.csv --today 9999-12-02")
+      == refusal(2, "--days: the forecast can't end after the year 9999")
+  })
+}
