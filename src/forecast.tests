@@ -1,4 +1,5 @@
 import ./helpers { classified, good_today }
+import ./old_system { Outcome }
 
 fn fractions(forecast: Forecast, days: [Int]) -> Text {
   days.map(day => forecast.scores[day].fraction_text()).join(" ")
@@ -25,4 +26,37 @@ test "a last day on which the badge changes is shown once" {
   expect Forecast.of(good_today(8), 30, 0).days_to_show() == [0, 30]
   expect Forecast.of(good_today(8), 31, 0).days_to_show() == [0, 30, 31]
   expect Forecast.of([], 1, 0).days_to_show() == [0, 1]
+}
+
+test "the next badge may take no new orders, or more than --pace allows" {
+  waiting = List.filled(8, classified(:pending))
+  expect Forecast.of(waiting, 1, none).rising == Target { badge: :bronze, pace: 0 }
+
+  cancelled = List.filled(5000, classified(:seller_cancelled))
+  expect Forecast.of(cancelled, 1, none).rising == Target { badge: :bronze, pace: 1_200_240 }
+}
+
+test "each stated pace does what it says, as does a higher one, and a lower one doesn't" (
+  good: List<(u8, u8)>,
+  others: List<(Outcome, u8)>,
+  days: Days,
+  more: u16,
+) {
+  var recent = others.map(((outcome, age)) => classified(outcome, age % 90))
+  for (count, age) in good.first_items(4) {
+    recent.append(List.filled(count, classified(:on_time, age % 90)))
+  }
+
+  stated = Forecast.of(recent, days, none)
+  expect (stated.keeping is none) == (Score.of(recent).badge() is :no_badge)
+  expect stated.rising?.badge == Score.of(recent).badge().next()
+  for (wanted, first_day) in [(stated.keeping, 0), (stated.rising, Int(days))] {
+    target = wanted else continue
+    for pace in [target.pace / 2, max(target.pace - 1, 0), target.pace, target.pace + more] {
+      tried = Forecast.of(recent, days, pace)
+      expect tried.scores[first_day..].all(score => score.reaches(target.badge))
+        == (pace >= target.pace)
+      expect tried.keeping == stated.keeping and tried.rising == stated.rising
+    }
+  }
 }

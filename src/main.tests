@@ -427,6 +427,9 @@ test "a forecast shows each badge that's lost as the orders age" with scenarios 
     2027-03-10      0/6   0.0%  no badge
     2027-04-06      0/6   0.0%  no badge
 
+    Keeping gold on every day takes 130 good orders per 30 days.
+    There's no higher badge.
+
     """
 
   with_tool(() => {
@@ -445,6 +448,9 @@ test "a forecast shows a badge that's lost for one day" with scenarios {
     2027-01-09  112/118  94.9%  silver
     2027-01-10  127/133  95.4%  gold
     2027-02-05  463/469  98.7%  gold
+
+    Keeping gold on every day takes 130 good orders per 30 days.
+    There's no higher badge.
 
     """
 

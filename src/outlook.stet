@@ -35,9 +35,23 @@ fn day_table(forecast: Forecast, today: Date) -> Text {
   unicode.format_table(rows, alignments)
 }
 
+fn keeping(forecast: Forecast) -> Text {
+  target = forecast.keeping else return ""
+  "Keeping {target.badge.title} on every day takes {pace_text(target.pace)}.\n"
+}
+
+fn rising(forecast: Forecast, last_day: Date) -> Text {
+  target = forecast.rising else return "There's no higher badge.\n"
+  "Having {target.badge.title} on {last_day} takes {pace_text(target.pace)}.\n"
+}
+
 pub fn report(standing: Standing, today: Date, days: Days, chosen_pace: Size?) -> Text {
   forecast = Forecast.of(standing.recent, days, chosen_pace)
-  paragraphs = [headline(standing.seller, forecast, today), day_table(forecast, today)]
+  paragraphs = [
+    headline(standing.seller, forecast, today),
+    day_table(forecast, today),
+    keeping(forecast) + rising(forecast, date_of(days, today)),
+  ]
 
   paragraphs.join("\n")
 }

@@ -13,3 +13,17 @@ pub fn new_points(day: Day, pace: Int) -> Int {
   // Each starts with 3 points, and drops one at 30 days old and another at 60. None reaches 90.
   3 * placed_by(day, pace) - placed_by(day - 30, pace) - placed_by(day - 60, pace)
 }
+
+// Returns the least pace at which the new orders are worth this many points on a day after today.
+pub fn least_to_earn(points: Int, day: Day) -> Int {
+  require day >= 1
+
+  // At the high pace, tomorrow alone brings an order for each point.
+  var low = 0, high = 30 * max(points, 0)
+  while low < high {
+    middle = low + (high - low) / 2
+    if new_points(day, middle) >= points { high = middle } else { low = middle + 1 }
+  }
+
+  low
+}

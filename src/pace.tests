@@ -18,3 +18,11 @@ test "new orders age as any others do" {
     expect new_points(day, pace) == expected
   }
 }
+
+test "the least pace is the first that a count from 0 comes to" (points: i8) {
+  for day in 1..=90 {
+    var pace = 0
+    while new_points(day, pace) < points { pace += 1 }
+    expect least_to_earn(points, day) == pace
+  }
+}
