@@ -79,7 +79,7 @@ fn held_back(standing: Standing, next: Goal?) -> Text {
   text
 }
 
-fn listed(ids: [Text]) -> Text { printf.replace_control_chars(ids.sorted().join(", ")) }
+pub fn listed(ids: [Text]) -> Text { printf.replace_control_chars(ids.sorted().join(", ")) }
 
 fn exemptions(standing: Standing) -> Text {
   ids = standing.recent.filter(order => order.verdict() is :exempt).map(order => order.id)
@@ -87,7 +87,7 @@ fn exemptions(standing: Standing) -> Text {
   "Not held against you, as the courier failed: {listed(ids)}.\n"
 }
 
-fn passed_over(standing: Standing) -> Text {
+pub fn passed_over(standing: Standing) -> Text {
   ids = standing.passed_over
   if ids.is_empty() { return "" }
   "Passed over, as it's dated after this day: the shipping or cancelling of {listed(ids)}.\n"

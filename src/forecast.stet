@@ -13,6 +13,7 @@ pub data Target { badge: Badge, pace: Int }
 pub data Forecast {
   pace: Int,
   scores: List<Score>,  // one for each day, from today to the last
+  if_late: Score,       // today's, if all the orders that aren't due yet were late
   keeping: Target?,     // today's badge on every day, if there's one to keep
   rising: Target?,      // the next badge on the last day, if there's a higher one
 }
@@ -38,6 +39,12 @@ fn own_pace(recent: [ClassifiedOrder]) -> Int {
   recent.count(order => 0 <= order.age_in_days < 30 and order.outcome is :on_time | :pending)
 }
 
+fn score_if_late(recent: [ClassifiedOrder]) -> Score {
+  Score.of(recent.map(order => {
+    if order.outcome is :pending { ClassifiedOrder { ..order, outcome: :late } } else { order }
+  }))
+}
+
 // Returns the least pace that lifts a day's score to the badge.
 fn pace_to_reach(badge: Badge, aged: Score, day: Day) -> Int {
   // New points count both above and below the line, so this solves
@@ -60,6 +67,7 @@ pub fn Forecast.of(recent: [ClassifiedOrder], days: Days, chosen_pace: Size?) ->
   Forecast {
     pace,
     scores: List.filled_by(days + 1, day => with_new_orders(aged[day], day, pace)),
+    if_late: score_if_late(recent),
     keeping: if badge is :no_badge {
       none
     } else {

@@ -60,3 +60,9 @@ test "each stated pace does what it says, as does a higher one, and a lower one 
     }
   }
 }
+
+test "a missed deadline costs an order's weight today, unless the courier failed" {
+  waiting = classified(:pending, 3)
+  recent = good_today(8) + [waiting, ClassifiedOrder { ..waiting, courier_failed: true }]
+  expect Forecast.of(recent, 30, none).if_late == Score { earned: 24, lost: 3 }
+}

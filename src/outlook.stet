@@ -2,6 +2,7 @@
 import printf
 import time { Date }
 import unicode { Align }
+import ./explanation { listed, passed_over }
 import ./forecast { Days, Forecast }
 import ./standing { Standing }
 
@@ -35,6 +36,24 @@ fn day_table(forecast: Forecast, today: Date) -> Text {
   unicode.format_table(rows, alignments)
 }
 
+fn deadlines(standing: Standing, forecast: Forecast) -> Text {
+  waiting =
+    standing.recent.filter(order => order.verdict() is :not_due).sorted_by(order => order.ship_by)
+  if waiting.is_empty() { return "" }
+
+  var text = ""
+  for due in waiting.chunks_by(order => order.ship_by) {
+    text += "Ship by {due[0].ship_by}: {listed(due.map(order => order.id))}.\n"
+  }
+
+  text + "With all of that late, you would have {forecast.if_late.badge().title} today.\n"
+}
+
+fn left_out(standing: Standing) -> Text {
+  if standing.not_placed_yet == 0 { return "" }
+  "Left out: {standing.not_placed_yet.with_noun("order", "orders")} placed after this day.\n"
+}
+
 fn keeping(forecast: Forecast) -> Text {
   target = forecast.keeping else return ""
   "Keeping {target.badge.title} on every day takes {pace_text(target.pace)}.\n"
@@ -50,8 +69,9 @@ pub fn report(standing: Standing, today: Date, days: Days, chosen_pace: Size?) -
   paragraphs = [
     headline(standing.seller, forecast, today),
     day_table(forecast, today),
+    deadlines(standing, forecast) + left_out(standing) + passed_over(standing),
     keeping(forecast) + rising(forecast, date_of(days, today)),
   ]
 
-  paragraphs.join("\n")
+  paragraphs.filter(paragraph => not paragraph.is_empty()).join("\n")
 }
