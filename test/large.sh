@@ -1,5 +1,5 @@
 #!/bin/sh
-# Runs both commands on 300,000 orders. One seller has half of them, and each of the others has 3.
+# Runs each command on 300,000 orders. One seller has half of them, and each of the others has 3.
 set -eu
 
 awk 'BEGIN {
@@ -18,3 +18,8 @@ grep -qxF 'Badges on 2027-01-06: 0 up, 50000 down, 1 same.' out
 test "$(grep -c '^==' out)" = 50001
 test "$(grep -c 'not shipped on time  2026-12-15' out)" = 75000
 grep -qxF 'Without the first 56252 orders listed, you would have reached bronze.' out
+
+"$PROGRAM" forecast orders.csv --today 2027-01-06 --days 90 --pace 1000000 > out
+test "$(grep -c '^==' out)" = 50001
+test "$(grep -c '^2027-04-06  6000000/6000006  99.9%  gold$' out)" = 50001
+grep -qxF 'Having bronze on 2027-04-06 takes 4 good orders per 30 days.' out

@@ -12,6 +12,7 @@ import random
 import re
 import subprocess
 import sys
+from bisect import bisect_left
 from collections import Counter, namedtuple
 from datetime import date, datetime, time, timedelta
 from fractions import Fraction
@@ -93,7 +94,7 @@ def points(row, today):
 
 
 def fraction(rows, today):
-    earned, lost = map(sum, zip(*(points(row, today) for row in rows)))
+    earned, lost = map(sum, zip((0, 0), *(points(row, today) for row in rows)))
     return earned, earned + lost + 6
 
 
@@ -178,7 +179,75 @@ def what_stood_in_the_way(earned, total, losses):
     return f"Even with no faults, you would have too few recent orders for {better}."
 
 
-def run(command, sellers, today):
+def new_orders(pace, day):
+    """How many are placed on the day that's this many after today."""
+    return day * pace // 30 - (day - 1) * pace // 30
+
+
+def as_supposed(rows, today):
+    """The orders placed so far, with nothing from after today, and shipped in time if they aren't due yet."""
+    for row in rows:
+        placed, shipped, cancelled, party = row.order
+        shipped, cancelled = (at if at and at.date() <= today else None for at in (shipped, cancelled))
+        if age(row, today) < 0:
+            continue
+        if plain_rules.outcome(row.order, today) == "pending":
+            shipped = datetime.combine(min(plain_rules.due(placed), today + timedelta(1)), time.max)
+        yield row._replace(order=Order(placed, shipped, cancelled, cancelled and party))
+
+
+def own_pace(rows, today):
+    outcomes = [plain_rules.outcome(row.order, today) for row in rows if 0 <= age(row, today) <= 29]
+    return outcomes.count("on_time") + outcomes.count("pending")
+
+
+def expected_forecast(rows, today, days, pace):
+    """The lines below the heading that aren't empty, with two spaces between a table's cells."""
+    supposed = list(as_supposed(rows, today))
+    aged = [fraction(supposed if day else rows, today + timedelta(day)) for day in range(days + 1)]
+
+    def on(day, pace):
+        gain = sum(new_orders(pace, placed) * (3 - (day - placed) // 30) for placed in range(1, day + 1))
+        return aged[day][0] + gain, aged[day][1] + gain
+
+    def least_pace(wanted, on_days):
+        def is_enough(pace):
+            return all(BARS[badge(*on(day, pace))] >= BARS[wanted] for day in on_days)
+
+        return f"{counted(bisect_left(range(10**7), True, key=is_enough), 'good order')} per 30 days"
+
+    pace = own_pace(rows, today) if pace is None else pace
+    yield f"At {counted(pace, 'good order')} per 30 days, with no new faults:"
+    yield "Day  Points  Score  Badge"
+    for day in range(days + 1):
+        earned, total = on(day, pace)
+        if day in (0, days) or badge(earned, total) != badge(*on(day - 1, pace)):
+            shown = "%d.%d%%" % divmod(1000 * earned // total, 10)
+            yield f"{today + timedelta(day)}  {earned}/{total}  {shown}  {badge(earned, total)}"
+
+    waiting = [row for row in rows if kind(row, today) == KINDS["pending"]]
+    for due in sorted({plain_rules.due(row.order.placed_at) for row in waiting}):
+        ids = sorted(row.id for row in waiting if plain_rules.due(row.order.placed_at) == due)
+        yield f"Ship by {due}: {', '.join(ids)}."
+    if waiting:
+        lost = sum(3 - age(row, today) // 30 for row in waiting if not row.courier_failed)
+        yield f"With all of that late, you would have {badge(aged[0][0], aged[0][1] + lost)} today."
+    if later := sum(age(row, today) < 0 for row in rows):
+        yield f"Left out: {counted(later, 'order')} placed after this day."
+    if passed_over := sorted(row.id for row in rows if is_passed_over(row, today)):
+        yield f"Passed over, as it's dated after this day: the shipping or cancelling of {', '.join(passed_over)}."
+
+    now = badge(*aged[0])
+    if now != "no badge":
+        yield f"Keeping {now} on every day takes {least_pace(now, range(days + 1))}."
+    if now == "gold":
+        yield "There's no higher badge."
+    else:
+        better = RANKS[RANKS.index(now) + 1]
+        yield f"Having {better} on {today + timedelta(days)} takes {least_pace(better, [days])}."
+
+
+def run(command, sellers, today, *options):
     lines = [
         [id, name, placed_at, written(shipped_at), written(cancelled_at), cancelled_by, courier_failed]
         for name, rows in sellers.items()
@@ -187,7 +256,7 @@ def run(command, sellers, today):
     rng.shuffle(lines)
     with open("orders.csv", "w", newline="", encoding="utf-8") as file:
         csv.writer(file).writerows([COLUMNS, *lines])
-    arguments = [os.environ["PROGRAM"], command, "orders.csv", "--today", str(today)]
+    arguments = [os.environ["PROGRAM"], command, "orders.csv", "--today", str(today), *options]
     return subprocess.check_output(arguments, encoding="utf-8")
 
 
@@ -200,6 +269,22 @@ def letters(sellers, today):
     """Each letter's seller and text, in the order that they're printed."""
     parts = re.split(rf"^== (.*), on {today} ==$", run("explain", sellers, today), flags=re.M)[1:]
     return list(zip(parts[::2], parts[1::2]))
+
+
+def forecasts(sellers, today, days, pace=None):
+    """Each seller's lines, as expected_forecast gives them, in the order that they're printed."""
+    options = ["--days", str(days)] + ([] if pace is None else ["--pace", str(pace)])
+    parts = re.split(rf"^== (.*), forecast on {today} ==$", run("forecast", sellers, today, *options), flags=re.M)[1:]
+    return {
+        name: [re.sub("  +", "  ", line) for line in letter.splitlines() if line]
+        for name, letter in zip(parts[::2], parts[1::2])
+    }
+
+
+def table_of(forecast):
+    """The points and the badge of each day that has a row."""
+    rows = [line.split("  ") for line in forecast if line[0].isdigit()]
+    return {date.fromisoformat(day): (shown, name) for day, shown, _, name in rows}
 
 
 def check_comparison(sellers, table, today):
@@ -243,15 +328,19 @@ def check_the_promise(sellers, table, today):
             assert after[name][4] == RANKS[RANKS.index(promised) - short_by], (name, after[name])
 
 
-def check_exempt_orders(sellers, table, today):
+def with_exempt_orders(sellers, today):
     placed = datetime.combine(today, time(9)) - timedelta(days=20)
     exempt = [Row("X-1", Order(placed), True), Row("X-2", Order(placed, None, placed, "seller"), True)]
-    after = compare({name: rows + exempt * rng.randrange(2) for name, rows in sellers.items()}, today)
+    return {name: rows + exempt * rng.randrange(2) for name, rows in sellers.items()}
+
+
+def check_exempt_orders(sellers, table, today):
+    after = compare(with_exempt_orders(sellers, today), today)
     for name, cells in table.items():
         assert after[name][2:5] == cells[2:5] and after[name][6] == cells[6], name
 
 
-def check_faultless_orders(sellers, table, today):
+def with_faultless_orders(sellers, today):
     """Adds an order of any age that's prompt, withdrawn in time or not due yet."""
 
     def faultless():
@@ -259,7 +348,11 @@ def check_faultless_orders(sellers, table, today):
         is_fault = plain_rules.outcome(row.order, today) in ("late", "seller_cancelled")
         return faultless() if is_fault else row
 
-    after = compare({name: rows + [faultless()] for name, rows in sellers.items()}, today)
+    return {name: rows + [faultless()] for name, rows in sellers.items()}
+
+
+def check_faultless_orders(sellers, table, today):
+    after = compare(with_faultless_orders(sellers, today), today)
     for name, cells in table.items():
         assert Fraction(after[name][2]) >= Fraction(cells[2]), name
 
@@ -280,6 +373,40 @@ def check_mistyped_years(sellers, today):
         assert f"the shipping or cancelling of {rows[name].id}.\n" in told[name], told[name]
 
 
+def check_forecasts(sellers, table, today):
+    for days, pace in [(90, None), (rng.randint(1, 89), rng.choice([0, 7, 45, 1_000_000]))]:
+        told = forecasts(sellers, today, days, pace)
+        assert list(told) == [name for name in table if name in sellers]
+        for name, lines in told.items():
+            expected = list(expected_forecast(sellers[name], today, days, pace))
+            assert lines == expected, "\n".join([*lines, "", *expected])
+
+
+def check_forecasts_with_added_orders(sellers, today):
+    days = rng.randint(1, 90)
+    before = forecasts(sellers, today, days)
+    assert forecasts(with_exempt_orders(sellers, today), today, days) == before
+    for name, lines in forecasts(with_faultless_orders(sellers, today), today, days).items():
+        earlier, later = table_of(before[name]), table_of(lines)
+        for day in earlier.keys() & later.keys():
+            assert Fraction(later[day][0]) >= Fraction(earlier[day][0]), name
+
+
+def check_the_forecast_comes_true(sellers, today, days):
+    """Writes what's supposed into the file, and runs explain on each later day."""
+    tables = {name: table_of(lines) for name, lines in forecasts(sellers, today, days).items()}
+    future = {name: list(as_supposed(rows, today)) for name, rows in sellers.items()}
+    for ahead in range(1, days + 1):
+        day = today + timedelta(ahead)
+        for name, rows in sellers.items():
+            future[name] += [good_row(f"N-{ahead}-{n}", day) for n in range(new_orders(own_pace(rows, today), ahead))]
+        for name, letter in letters(future, day):
+            has, shown = re.search(r"You have (.*), with a score of (\S+)", letter).groups()
+            latest = max(row for row in tables[name] if row <= day)
+            assert has == tables[name][latest][1], (name, day)
+            assert latest < day or shown == tables[name][day][0], (name, day)
+
+
 def check_day(today, count):
     print(f"checking {today}", flush=True)
     sellers = {f'Şen, "{n}"': random_seller(today) for n in range(count)}
@@ -291,6 +418,12 @@ def check_day(today, count):
     check_exempt_orders(sellers, table, today)
     check_faultless_orders(sellers, table, today)
     check_mistyped_years(sellers, today)
+
+    # A forecast scores every day afresh, so these take fewer sellers.
+    names = list(sellers)
+    check_forecasts({name: sellers[name] for name in names[:25]}, table, today)
+    check_forecasts_with_added_orders({name: sellers[name] for name in names[:100]}, today)
+    check_the_forecast_comes_true({name: sellers[name] for name in names[:12]}, today, 90 if today == DAYS[0] else 5)
 
 
 def main():
