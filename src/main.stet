@@ -65,17 +65,30 @@ fn read_sellers(file: cli.File) -> Map<Text, List<Order>> {
 
 // The standings of the sellers who get a letter, in the order of their letters.
 fn chosen(sellers: Map<Text, List<Order>>, only: Text?, today: Date) -> List<Standing> {
+  claim if succeeds {
+    result.size == if only is none { sellers.size } else { 1 }
+  }
+
+  claim if succeeds {
+    every seller, _ in sellers {
+      (only is some(name) and name != seller) or any each in result { each.seller == seller }
+    }
+  }
+
+  claim if succeeds {
+    every each in result {
+      sellers.get(each.seller) is some(own)
+        and each.is_of(each.seller, own, today)
+        and each.has_old_answers(own, today)
+    }
+  }
+
   if only is some(name) {
     own_orders = sellers.get(name) else fail UnknownSeller { name }
     return [Standing.of(name, own_orders, today)]
   }
 
-  standings = standing.ranking(sellers, today)
-  prove every seller, _ in sellers {
-    any each in standings { each.seller == seller }
-  }
-
-  standings
+  standing.ranking(sellers, today)
 }
 
 fn explain(sellers: Map<Text, List<Order>>, only: Text?, today: Date) -> Text {
@@ -101,6 +114,18 @@ fn look_ahead(
   days: Days,
   pace: Pace?,
 ) -> Text {
+  // Each seller who is asked for gets one letter.
+  claim if succeeds {
+    outlook.report.calls.size == if only is none { sellers.size } else { 1 }
+  }
+
+  claim if succeeds {
+    every seller, _ in sellers {
+      (only is some(name) and name != seller)
+        or any outlook.report(told, _, _, _) returned _ { told.seller == seller }
+    }
+  }
+
   chosen(sellers, only, today).map(each => outlook.report(each, today, days, pace)).join("\n")
 }
 
@@ -132,6 +157,7 @@ spec fn is_from_the_file(shown: Standing, today: Date) -> Bool {
 
 // Whatever a command shows of a seller is made from that seller's orders in the file.
 claim before explanation.report(shown, today) { is_from_the_file(shown, today) }
+claim before outlook.report(shown, today, _, _) { is_from_the_file(shown, today) }
 
 claim before comparison.report(all_shown, today) {
   (any read_sellers(_) returned sellers { standing.covers(all_shown, sellers, today) })

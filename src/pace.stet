@@ -8,8 +8,26 @@ fn placed_by(day: Int, pace: Int) -> Int {
   if day > 0 { day * pace / 30 } else { 0 }
 }
 
+// For claims. rules.stet shows that this is what the new orders' weights add up to.
+pub spec fn worth(day: Int, pace: Int) -> Int {
+  opaque
+  if day <= 30 { return 3 * (day * pace / 30) }
+  if day <= 60 { return 3 * pace + 2 * ((day - 30) * pace / 30) }
+  5 * pace + (day - 60) * pace / 30
+}
+
+pub proof fn a_higher_pace_is_worth_no_less(day: Day, lower: Int, higher: Int) {
+  require 0 <= lower <= higher
+
+  claim 0 <= worth(day, lower) <= worth(day, higher)
+}
+
 // What all the new orders so far are worth on a day.
 pub fn new_points(day: Day, pace: Int) -> Int {
+  require pace >= 0
+
+  claim result == worth(day, pace)
+
   // Each starts with 3 points, and drops one at 30 days old and another at 60. None reaches 90.
   3 * placed_by(day, pace) - placed_by(day - 30, pace) - placed_by(day - 60, pace)
 }
@@ -18,11 +36,29 @@ pub fn new_points(day: Day, pace: Int) -> Int {
 pub fn least_to_earn(points: Int, day: Day) -> Int {
   require day >= 1
 
+  claim result >= 0
+  claim every pace: Int {
+    if pace >= 0 { (worth(day, pace) >= points) == (pace >= result) }
+  }
+
   // At the high pace, tomorrow alone brings an order for each point.
   var low = 0, high = 30 * max(points, 0)
   while low < high {
+    invariant 0 <= low <= high and worth(day, high) >= points
+    invariant low == 0 or worth(day, low - 1) < points
+
     middle = low + (high - low) / 2
     if new_points(day, middle) >= points { high = middle } else { low = middle + 1 }
+  }
+
+  prove every pace: Int {
+    if pace >= 0 { (worth(day, pace) >= points) == (pace >= low) }
+  } by {
+    if pace >= low {
+      a_higher_pace_is_worth_no_less(day, low, pace)
+    } else if pace >= 0 {
+      a_higher_pace_is_worth_no_less(day, pace, low - 1)
+    }
   }
 
   low
