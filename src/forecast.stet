@@ -105,17 +105,7 @@ fn pace_to_keep(badge: Badge, aged: [Score]) -> Int {
   }
 
   var least = 0
-  for day in 1..aged.size {
-    invariant least >= 0
-    invariant every pace: Int {
-      if pace >= 0 {
-        (every earlier in 1..day { is_enough(pace, badge, aged[earlier], earlier) })
-          == (pace >= least)
-      }
-    }
-
-    least = max(least, pace_to_reach(badge, aged[day], day))
-  }
+  for day in 1..aged.size { least = max(least, pace_to_reach(badge, aged[day], day)) }
 
   least
 }

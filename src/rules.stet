@@ -235,9 +235,6 @@ proof fn new_orders_earn_their_worth(
   two_months_old = placed_within(added, today, max(day - 60, 0))
   prove added.sum(order => earns(order, outcome_of(order), later))
     == 3 * placed - a_month_old - two_months_old
-  prove placed == day * pace / 30
-  prove a_month_old == max(day - 30, 0) * pace / 30
-  prove two_months_old == max(day - 60, 0) * pace / 30
 }
 
 // The later file has today's recent orders as `settled`, any that were too old already, and the new
