@@ -1,7 +1,7 @@
 # Notes
 
 ## Open question
-- **May a forecast be refused if it would end after 9999-12-31?** The ticket gives no such limit, but no later date can be written or given to `explain`. For now it's a wrong `--days`, with exit code 2.
+- **Should `--max-ids` shorten the "Passed over" line too?** Its ticket asks that of each line that lists ids, but rule 9 says that a letter names every such order, and the ticket doesn't mention that rule. A mistyped date that's cut from the line could cost a seller points, with nothing to say which order to check. So for now that line stays whole, however long it is. To shorten it, rule 9 has to change.
 
 ## The owner's answers
 - **The weights, the caution and the bars stand.**
@@ -9,6 +9,7 @@
 - **The feast dates stand,** though they're unchecked. Eves, and days that the government adds, count as working days.
 - **A badge is still promised at the calendar's end,** and a run that needs an unknown year is refused. A new order needs one from 15:00 on 30 December 2030, and on any day outside 2024 to 2030.
 - **Names that differ by capitals, inner spaces or invisible characters remain different sellers.** `seller` may hold an id instead.
+- **A forecast that would end after 9999-12-31 is refused,** as a wrong `--days`.
 
 ## What must always hold
 1. Adding a faultless order never lowers my score.
@@ -23,6 +24,8 @@
 10. If what a forecast supposes comes true, `explain` gives me its points and badge on each later day that it can score, and the badge changes on no day that the table omits.
 11. Each of a forecast's two stated paces does what it says, as does any higher pace, and no lower one does.
 12. Adding a faultless order never lowers my forecast score on any day, and adding an exempt one changes no score or pace in anyone's forecast.
+13. The ids that a line shows, and the number that it says are left, add up to all of that line's orders.
+14. `--max-ids` changes no score, badge, number of good orders or pace.
 
 ## Other rules that a user would notice
 - An order is due by the end of the working day after work can begin. That's the day it's placed, if that's a working day and it's before 15:00, and otherwise the next working day. Working days are Monday to Friday, less national holidays and feasts.
