@@ -9,6 +9,9 @@ import ./points { ClassifiedOrder, Verdict, window_days }
 import ./score { Score, caution }
 import ./standing { Standing }
 
+// How many ids one line of a letter may show.
+pub type MaxIds = Int where 1 <= it <= 1_000_000
+
 fn headline(standing: Standing, today: Date) -> Text {
   score = standing.score
   old_rating = standing.old_rating
@@ -79,18 +82,31 @@ fn held_back(standing: Standing, next: Goal?) -> Text {
   text
 }
 
-pub fn listed(ids: [Text]) -> Text { printf.replace_control_chars(ids.sorted().join(", ")) }
-
-fn exemptions(standing: Standing) -> Text {
-  ids = standing.recent.filter(order => order.verdict() is :exempt).map(order => order.id)
-  if ids.is_empty() { return "" }
-  "Not held against you, as the courier failed: {listed(ids)}.\n"
+// Returns the ids that a line shows, and the number that are left.
+fn first_ids(ids: [Text], max_ids: MaxIds?) -> (List<Text>, Int) {
+  var shown = ids.sorted()
+  if max_ids is some(most) { shown.truncate(most) }
+  left = ids.size - shown.size
+  (shown, left)
 }
 
+pub fn listed(ids: [Text], max_ids: MaxIds?) -> Text {
+  (shown, left) = first_ids(ids, max_ids)
+  text = printf.replace_control_chars(shown.join(", "))
+  if left == 0 { text } else { "{text} and {left.with_commas()} more" }
+}
+
+fn exemptions(standing: Standing, max_ids: MaxIds?) -> Text {
+  ids = standing.recent.filter(order => order.verdict() is :exempt).map(order => order.id)
+  if ids.is_empty() { return "" }
+  "Not held against you, as the courier failed: {listed(ids, max_ids)}.\n"
+}
+
+// This line is never shortened, since a seller has to be told of each date that may be mistyped.
 pub fn passed_over(standing: Standing) -> Text {
   ids = standing.passed_over
   if ids.is_empty() { return "" }
-  "Passed over, as it's dated after this day: the shipping or cancelling of {listed(ids)}.\n"
+  "Passed over, as it's dated after this day: the shipping or cancelling of {listed(ids, none)}.\n"
 }
 
 fn way_up(next: Goal?) -> Text {
@@ -99,12 +115,12 @@ fn way_up(next: Goal?) -> Text {
   "{orders} today would earn {wanted.badge.title}, which takes {wanted.badge.percent}%.\n"
 }
 
-pub fn report(standing: Standing, today: Date) -> Text {
+pub fn report(standing: Standing, today: Date, max_ids: MaxIds?) -> Text {
   next = goal.next_goal(standing.score)
   paragraphs = [
     headline(standing, today),
     points_table(standing),
-    held_back(standing, next) + exemptions(standing) + passed_over(standing),
+    held_back(standing, next) + exemptions(standing, max_ids) + passed_over(standing),
     way_up(next),
   ]
 

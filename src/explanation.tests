@@ -14,7 +14,7 @@ fn told(recent: List<ClassifiedOrder>, seller: Str = "a", passed_over: [Text] = 
     passed_over,
   }
 
-  report(standing, day("2027-01-06"))
+  report(standing, day("2027-01-06"), none)
 }
 
 test "a faultless seller is only short of orders" {
@@ -44,4 +44,8 @@ test "a name or an id can't forge a line, or control the terminal" {
   text =
     told([late, ClassifiedOrder { ..late, courier_failed: true }], "a\nforged\u{1b}", [late.id])
   expect not text.contains("\nforged") and not text.contains("\u{1b}")
+}
+
+test "a shortened list can't control the terminal either" {
+  expect listed(["b", "a\u{1b}"], 1) == "a\u{fffd} and 1 more"
 }

@@ -1,12 +1,12 @@
 // seller-badges compare ORDERS [--today DATE]
-// seller-badges explain ORDERS [--seller NAME] [--today DATE]
+// seller-badges explain ORDERS [--seller NAME] [--today DATE] [--max-ids N]
 // seller-badges forecast ORDERS [--seller NAME] [--today DATE] [--days N] [--pace N]
 import cli
 import io
 import system
 import time { Date }
 import ./comparison
-import ./explanation
+import ./explanation { MaxIds }
 import ./forecast { Days }
 import ./old_system { UnknownYear }
 import ./orders { Order }
@@ -29,7 +29,8 @@ type Command =
   | forecast(orders: cli.File, LookAhead)  // tell each seller how their badge will change
 
 data Explain {
-  seller: Text?,  // explain only this seller's score
+  seller: Text?,     // explain only this seller's score
+  max_ids: MaxIds?,  // show at most N ids on a line, and count the rest ("Passed over" shows all)
 }
 
 data LookAhead {
@@ -41,7 +42,7 @@ data LookAhead {
 type Pace = Int where 0 <= it <= 1_000_000
 
 Options is cli.Cli { today as "--today DATE", command as "COMMAND" }
-Explain is cli.Cli { seller as "--seller NAME" }
+Explain is cli.Cli { seller as "--seller NAME", max_ids as "--max-ids N" }
 
 LookAhead is cli.Cli {
   seller as "--seller NAME", days as "--days N", pace as "--pace N"
@@ -91,7 +92,7 @@ fn chosen(sellers: Map<Text, List<Order>>, only: Text?, today: Date) -> List<Sta
   standing.ranking(sellers, today)
 }
 
-fn explain(sellers: Map<Text, List<Order>>, only: Text?, today: Date) -> Text {
+fn explain(sellers: Map<Text, List<Order>>, only: Text?, today: Date, max_ids: MaxIds?) -> Text {
   // Each seller who is asked for gets one letter.
   claim if succeeds {
     explanation.report.calls.size == if only is none { sellers.size } else { 1 }
@@ -100,11 +101,11 @@ fn explain(sellers: Map<Text, List<Order>>, only: Text?, today: Date) -> Text {
   claim if succeeds {
     every seller, _ in sellers {
       (only is some(name) and name != seller)
-        or any explanation.report(told, _) returned _ { told.seller == seller }
+        or any explanation.report(told, _, _) returned _ { told.seller == seller }
     }
   }
 
-  chosen(sellers, only, today).map(each => explanation.report(each, today)).join("\n")
+  chosen(sellers, only, today).map(each => explanation.report(each, today, max_ids)).join("\n")
 }
 
 fn look_ahead(
@@ -133,7 +134,8 @@ fn report(command: Command, today: Date) -> Text {
   match command {
     :compare(file) => comparison.report(standing.ranking(read_sellers(file), today), today)
     :explain(file, choice) => {
-      explain(read_sellers(file), choice.seller.map(name => orders.plain_name(name)), today)
+      only = choice.seller.map(name => orders.plain_name(name))
+      explain(read_sellers(file), only, today, choice.max_ids)
     }
     :forecast(file, choice) => {
       if today.plus_days(choice.days) is none { fail PastTheCalendar {} }
@@ -156,7 +158,7 @@ spec fn is_from_the_file(shown: Standing, today: Date) -> Bool {
 }
 
 // Whatever a command shows of a seller is made from that seller's orders in the file.
-claim before explanation.report(shown, today) { is_from_the_file(shown, today) }
+claim before explanation.report(shown, today, _) { is_from_the_file(shown, today) }
 claim before outlook.report(shown, today, _, _) { is_from_the_file(shown, today) }
 
 claim before comparison.report(all_shown, today) {

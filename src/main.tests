@@ -657,3 +657,140 @@ test "a forecast may end on the last date that can be written, and no later" wit
       == refusal(2, "--days: the forecast can't end after the year 9999")
   })
 }
+
+test "--max-ids shortens the line of exempt orders, and no table" with scenarios {
+  rows = """
+    G1,Zeki,2026-12-21 10:00,2026-12-21 16:00,,,
+    G2,Zeki,2026-12-21 10:00,2026-12-21 16:00,,,
+    G3,Zeki,2026-12-21 10:00,2026-12-21 16:00,,,
+    A2,Zeki,2026-12-14 10:00,2026-12-18 10:00,,,yes
+    A10,Zeki,2026-12-14 10:00,2026-12-18 10:00,,,yes
+    A3,Zeki,2026-12-14 10:00,2026-12-18 10:00,,,yes
+    A1,Zeki,2026-12-14 10:00,2026-12-18 10:00,,,yes
+    A4,Zeki,2026-12-14 10:00,2026-12-18 10:00,,,yes
+    L1,Zeki,2026-12-15 10:00,2026-12-18 10:00,,,
+    L2,Zeki,2026-12-15 10:00,2026-12-18 10:00,,,
+    L3,Zeki,2026-12-15 10:00,2026-12-18 10:00,,,
+    """
+
+  expected = """
+    == Zeki, on 2027-01-06 ==
+    You have no badge, with a score of 9/24 (37.5%).
+    The old system gives you no badge, with 27%.
+
+                                    Orders  Earned  Possible
+    shipped on time                      3       9         9
+    not shipped on time                  3       0         9
+    exempt, as the courier failed        5       0         0
+    caution, the same for everyone               0         6
+    your score                                   9        24
+
+    Held back by  Why                  Was due     Days old  Points lost
+    L1            not shipped on time  2026-12-16        22            3
+    L2            not shipped on time  2026-12-16        22            3
+    L3            not shipped on time  2026-12-16        22            3
+    Even with no faults, you would have too few recent orders for bronze.
+    Not held against you, as the courier failed: A1, A10 and 3 more.
+
+    17 more good orders today would earn bronze, which takes 80%.
+
+    """
+
+  with_tool(() => {
+    expect run_on_rows("explain --max-ids 2", rows) == CommandResult { stdout: expected }
+    expect run_on_rows("explain --max-ids 1000000", rows)
+      == CommandResult { stdout: expected.replace("A1, A10 and 3 more.", "A1, A10, A2, A3, A4.") }
+  })
+}
+
+test "a line with just --max-ids ids stays whole, and one with another doesn't" with scenarios {
+  rows = """
+    G1,Ada,2026-12-21 10:00,2026-12-21 16:00,,,
+    G2,Ada,2026-12-21 10:00,2026-12-21 16:00,,,
+    A3,Ada,2026-12-14 10:00,2026-12-18 10:00,,,yes
+    A2,Ada,2026-12-14 10:00,2026-12-18 10:00,,,yes
+    A1,Ada,2026-12-14 10:00,2026-12-18 10:00,,,yes
+    G1,Zeki,2026-12-21 10:00,2026-12-21 16:00,,,
+    Z4,Zeki,2026-12-14 10:00,2026-12-18 10:00,,,yes
+    Z3,Zeki,2026-12-14 10:00,2026-12-18 10:00,,,yes
+    Z2,Zeki,2026-12-14 10:00,2026-12-18 10:00,,,yes
+    Z1,Zeki,2026-12-14 10:00,2026-12-18 10:00,,,yes
+    """
+
+  expected = """
+    == Ada, on 2027-01-06 ==
+    You have no badge, with a score of 6/12 (50.0%).
+    The old system gives you no badge, with 40%.
+
+                                    Orders  Earned  Possible
+    shipped on time                      2       6         6
+    exempt, as the courier failed        3       0         0
+    caution, the same for everyone               0         6
+    your score                                   6        12
+
+    No order held you back.
+    Not held against you, as the courier failed: A1, A2, A3.
+
+    6 more good orders today would earn bronze, which takes 80%.
+
+    == Zeki, on 2027-01-06 ==
+    You have no badge, with a score of 3/9 (33.3%).
+    The old system gives you no badge, with 20%.
+
+                                    Orders  Earned  Possible
+    shipped on time                      1       3         3
+    exempt, as the courier failed        4       0         0
+    caution, the same for everyone               0         6
+    your score                                   3         9
+
+    No order held you back.
+    Not held against you, as the courier failed: Z1, Z2, Z3 and 1 more.
+
+    7 more good orders today would earn bronze, which takes 80%.
+
+    """
+
+  with_tool(() => {
+    expect run_on_rows("explain --max-ids 3", rows) == CommandResult { stdout: expected }
+  })
+}
+
+const rows_with_commas_in_ids = """
+  "K,2",Zeki,2026-12-14 10:00,2026-12-18 10:00,,,yes
+  "K,1",Zeki,2026-12-14 10:00,2026-12-18 10:00,,,yes
+  "K,3",Zeki,2026-12-14 10:00,2026-12-18 10:00,,,yes
+  A1,Ada,2026-12-14 10:00,2026-12-18 10:00,,,yes
+  A2,Ada,2026-12-14 10:00,2026-12-18 10:00,,,yes
+  """
+
+test "an id that holds a comma is one id" with scenarios {
+  expected = """
+    == Zeki, on 2027-01-06 ==
+    You have no badge, with a score of 0/6 (0.0%).
+    The old system gives you no badge, with 0%.
+
+                                    Orders  Earned  Possible
+    exempt, as the courier failed        3       0         0
+    caution, the same for everyone               0         6
+    your score                                   0         6
+
+    No order held you back.
+    Not held against you, as the courier failed: K,1 and 2 more.
+
+    8 more good orders today would earn bronze, which takes 80%.
+
+    """
+
+  with_tool(() => {
+    expect run_on_rows("explain --seller Zeki --max-ids 1", rows_with_commas_in_ids)
+      == CommandResult { stdout: expected }
+  })
+}
+
+test "a letter names each order that's passed over, whatever --max-ids is" with scenarios {
+  with_tool(() => {
+    letters = run_on_rows("explain --max-ids 1", rows_with_later_events)
+    expect letters.stdout.contains("the shipping or cancelling of A1, A10, A2.\n")
+    expect letters == run_on_rows("explain", rows_with_later_events)
+  })
+}

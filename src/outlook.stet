@@ -43,7 +43,7 @@ fn deadlines(standing: Standing, forecast: Forecast) -> Text {
 
   var text = ""
   for due in waiting.chunks_by(order => order.ship_by) {
-    text += "Ship by {due[0].ship_by}: {listed(due.map(order => order.id))}.\n"
+    text += "Ship by {due[0].ship_by}: {listed(due.map(order => order.id), none)}.\n"
   }
 
   text + "With all of that late, you would have {forecast.if_late.badge().title} today.\n"
