@@ -1,6 +1,6 @@
 // seller-badges compare ORDERS [--today DATE]
 // seller-badges explain ORDERS [--seller NAME] [--today DATE] [--max-ids N]
-// seller-badges forecast ORDERS [--seller NAME] [--today DATE] [--days N] [--pace N]
+// seller-badges forecast ORDERS [--seller NAME] [--today DATE] [--days N] [--pace N] [--max-ids N]
 import cli
 import io
 import system
@@ -15,6 +15,7 @@ import ./sheet { BadFile }
 import ./standing { Standing }
 
 // Scores a marketplace's sellers from a CSV file of their orders.
+// To shorten the lines of ids in letters, give explain or forecast --max-ids N.
 data Options {
   today: Today?,  // the day to score on, such as 2027-01-06 (default: today in Turkey)
   command: Command,
@@ -34,9 +35,10 @@ data Explain {
 }
 
 data LookAhead {
-  seller: Text?,    // forecast only this seller's badge
+  seller: Text?,  // forecast only this seller's badge
   days: Days = 30,  // how far to look ahead
-  pace: Pace?,      // new good orders per 30 days (default: each seller's own, of the last 30 days)
+  pace: Pace?,  // new good orders per 30 days (default: each seller's own, of the last 30 days)
+  max_ids: MaxIds?,  // show at most N ids on a line, and count the rest ("Passed over" shows all)
 }
 
 type Pace = Int where 0 <= it <= 1_000_000
@@ -45,7 +47,7 @@ Options is cli.Cli { today as "--today DATE", command as "COMMAND" }
 Explain is cli.Cli { seller as "--seller NAME", max_ids as "--max-ids N" }
 
 LookAhead is cli.Cli {
-  seller as "--seller NAME", days as "--days N", pace as "--pace N"
+  seller as "--seller NAME", days as "--days N", pace as "--pace N", max_ids as "--max-ids N"
 }
 
 type UnknownSeller { name: Text }
@@ -114,6 +116,7 @@ fn look_ahead(
   today: Date,
   days: Days,
   pace: Pace?,
+  max_ids: MaxIds?,
 ) -> Text {
   // Each seller who is asked for gets one letter.
   claim if succeeds {
@@ -123,11 +126,13 @@ fn look_ahead(
   claim if succeeds {
     every seller, _ in sellers {
       (only is some(name) and name != seller)
-        or any outlook.report(told, _, _, _) returned _ { told.seller == seller }
+        or any outlook.report(told, _, _, _, _) returned _ { told.seller == seller }
     }
   }
 
-  chosen(sellers, only, today).map(each => outlook.report(each, today, days, pace)).join("\n")
+  chosen(sellers, only, today)
+    .map(each => outlook.report(each, today, days, pace, max_ids))
+    .join("\n")
 }
 
 fn report(command: Command, today: Date) -> Text {
@@ -140,7 +145,7 @@ fn report(command: Command, today: Date) -> Text {
     :forecast(file, choice) => {
       if today.plus_days(choice.days) is none { fail PastTheCalendar {} }
       only = choice.seller.map(name => orders.plain_name(name))
-      look_ahead(read_sellers(file), only, today, choice.days, choice.pace)
+      look_ahead(read_sellers(file), only, today, choice.days, choice.pace, choice.max_ids)
     }
   }
 }
@@ -159,7 +164,7 @@ spec fn is_from_the_file(shown: Standing, today: Date) -> Bool {
 
 // Whatever a command shows of a seller is made from that seller's orders in the file.
 claim before explanation.report(shown, today, _) { is_from_the_file(shown, today) }
-claim before outlook.report(shown, today, _, _) { is_from_the_file(shown, today) }
+claim before outlook.report(shown, today, _, _, _) { is_from_the_file(shown, today) }
 
 claim before comparison.report(all_shown, today) {
   (any read_sellers(_) returned sellers { standing.covers(all_shown, sellers, today) })

@@ -792,5 +792,102 @@ test "a letter names each order that's passed over, whatever --max-ids is" with 
     letters = run_on_rows("explain --max-ids 1", rows_with_later_events)
     expect letters.stdout.contains("the shipping or cancelling of A1, A10, A2.\n")
     expect letters == run_on_rows("explain", rows_with_later_events)
+
+    forecasts = run_on_rows("forecast --max-ids 1", rows_with_later_events).stdout
+    expect forecasts.contains("\nShip by 2027-01-06: A2.\nShip by 2027-01-07: A10.\n")
+    expect forecasts.contains("the shipping or cancelling of A1, A10, A2.\n")
+  })
+}
+
+test "--max-ids shortens each deadline by itself" with scenarios {
+  var rows = ""
+  for number in 1..=18 {
+    rows += "G{number},Zeki,2026-12-21 10:00,2026-12-21 16:00,,,\n"
+  }
+
+  rows += """
+    C2,Zeki,2027-01-06 15:00,,,,
+    C4,Zeki,2027-01-06 15:00,,,,
+    C1,Zeki,2027-01-06 15:00,,,,
+    C3,Zeki,2027-01-06 15:00,,,,
+    B3,Zeki,2027-01-06 09:00,,,,
+    B1,Zeki,2027-01-06 09:00,,,,
+    B2,Zeki,2027-01-06 09:00,,,,
+    D1,Zeki,2027-01-05 09:00,,,,
+    D2,Zeki,2027-01-05 09:00,,,,
+    """
+
+  expected = """
+    == Zeki, forecast on 2027-01-06 ==
+    At 27 good orders per 30 days, with no new faults:
+
+    Day          Points  Score  Badge
+    2027-01-06    54/60  90.0%  silver
+    2027-01-19  114/120  95.0%  gold
+    2027-01-20   99/105  94.2%  silver
+    2027-01-25  114/120  95.0%  gold
+    2027-02-05  135/141  95.7%  gold
+
+    Ship by 2027-01-06: D1, D2.
+    Ship by 2027-01-07: B1, B2 and 1 more.
+    Ship by 2027-01-08: C1, C2 and 2 more.
+    With all of that late, you would have no badge today.
+
+    Keeping silver on every day takes 0 good orders per 30 days.
+    Having gold on 2027-02-05 takes 20 good orders per 30 days.
+
+    """
+
+  with_tool(() => {
+    expect run_on_rows("forecast --max-ids 2", rows) == CommandResult { stdout: expected }
+  })
+}
+
+test "the count of the ids that are left has commas" with scenarios {
+  var rows = ""
+  for number in 1..=1001 { rows += "N{number},Zeki,2027-01-06 09:00,,,,\n" }
+
+  expected = """
+    == Zeki, forecast on 2027-01-06 ==
+    At 0 good orders per 30 days, with no new faults:
+
+    Day            Points  Score  Badge
+    2027-01-06        0/6   0.0%  no badge
+    2027-01-07  3003/3009  99.8%  gold
+
+    Ship by 2027-01-07: N1 and 1,000 more.
+    With all of that late, you would have no badge today.
+
+    Having bronze on 2027-01-07 takes 0 good orders per 30 days.
+
+    """
+
+  with_tool(() => {
+    expect run_on_rows("forecast --days 1 --pace 0 --max-ids 1", rows)
+      == CommandResult { stdout: expected }
+  })
+}
+
+test "--max-ids takes only whole numbers in its range, and isn't for compare" with scenarios {
+  var commands: List<Text> = ["compare --max-ids 2"]
+  for value in ["0", "1000001", "-1", "1.5", "1e3", "1,000", "all", "''", "99999999999999999999"] {
+    commands += ["explain --max-ids {value}", "forecast --max-ids {value}"]
+  }
+
+  with_tool(() => {
+    for command in commands {
+      refused = run_on_rows(command, rows_with_commas_in_ids)
+      expect refused.exit_code == 2
+        and refused.stdout == ""
+        and refused.stderr.contains("--max-ids")
+    }
+  })
+}
+
+test "--help describes --max-ids" with scenarios {
+  with_tool(() => {
+    for command in ["", "explain", "forecast"] {
+      expect run_command("{command} --help").stdout.contains("--max-ids N")
+    }
   })
 }

@@ -2,7 +2,7 @@
 import printf
 import time { Date }
 import unicode { Align }
-import ./explanation { listed, passed_over }
+import ./explanation { MaxIds, listed, passed_over }
 import ./forecast { Days, Forecast }
 import ./standing { Standing }
 
@@ -36,14 +36,14 @@ fn day_table(forecast: Forecast, today: Date) -> Text {
   unicode.format_table(rows, alignments)
 }
 
-fn deadlines(standing: Standing, forecast: Forecast) -> Text {
+fn deadlines(standing: Standing, forecast: Forecast, max_ids: MaxIds?) -> Text {
   waiting =
     standing.recent.filter(order => order.verdict() is :not_due).sorted_by(order => order.ship_by)
   if waiting.is_empty() { return "" }
 
   var text = ""
   for due in waiting.chunks_by(order => order.ship_by) {
-    text += "Ship by {due[0].ship_by}: {listed(due.map(order => order.id), none)}.\n"
+    text += "Ship by {due[0].ship_by}: {listed(due.map(order => order.id), max_ids)}.\n"
   }
 
   text + "With all of that late, you would have {forecast.if_late.badge().title} today.\n"
@@ -64,12 +64,18 @@ fn rising(forecast: Forecast, last_day: Date) -> Text {
   "Having {target.badge.title} on {last_day} takes {pace_text(target.pace)}.\n"
 }
 
-pub fn report(standing: Standing, today: Date, days: Days, chosen_pace: Size?) -> Text {
+pub fn report(
+  standing: Standing,
+  today: Date,
+  days: Days,
+  chosen_pace: Size?,
+  max_ids: MaxIds?,
+) -> Text {
   forecast = Forecast.of(standing.recent, days, chosen_pace)
   paragraphs = [
     headline(standing.seller, forecast, today),
     day_table(forecast, today),
-    deadlines(standing, forecast) + left_out(standing) + passed_over(standing),
+    deadlines(standing, forecast, max_ids) + left_out(standing) + passed_over(standing),
     keeping(forecast) + rising(forecast, date_of(days, today)),
   ]
 
