@@ -23,3 +23,18 @@ grep -qxF 'Without the first 56252 orders listed, you would have reached bronze.
 test "$(grep -c '^==' out)" = 50001
 test "$(grep -c '^2027-04-06  6000000/6000006  99.9%  gold$' out)" = 50001
 grep -qxF 'Having bronze on 2027-04-06 takes 4 good orders per 30 days.' out
+
+# The ids of 50,000 exempt orders and 50,000 that aren't due yet, cut short and left whole.
+awk 'BEGIN {
+  print "order_id,seller,placed_at,shipped_at,cancelled_at,cancelled_by,courier_failed"
+  for (n = 0; n < 50000; n++) {
+    print "X" n ",big,2026-12-14 10:00,,,,yes"
+    print "N" n ",big,2027-01-06 09:00,,,,"
+  }
+}' > orders.csv
+
+"$PROGRAM" explain orders.csv --today 2027-01-06 --max-ids 2 > out
+grep -qxF 'Not held against you, as the courier failed: X0, X1 and 49,998 more.' out
+
+"$PROGRAM" forecast orders.csv --today 2027-01-06 --max-ids 1000000 > out
+test "$(grep '^Ship by 2027-01-07: N0, N1, .*, N9999\.$' out | tr -cd N | wc -c)" -eq 50000

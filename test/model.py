@@ -114,6 +114,12 @@ def counted(count, noun):
     return f"{count:,} {noun}{'s' * (count != 1)}"
 
 
+def listed(ids, max_ids):
+    if max_ids is None or len(ids) <= max_ids:
+        return ", ".join(ids)
+    return f"{', '.join(ids[:max_ids])} and {len(ids) - max_ids:,} more"
+
+
 def expected_cells(rows, today):
     old_score, old_badge = plain_rules.old_rating([row.order for row in rows], today)
     old_badge = old_badge or "no badge"
@@ -136,7 +142,7 @@ def kind(row, today):
     return KINDS["exempt" if row.courier_failed and outcome in ("late", "seller_cancelled") else outcome]
 
 
-def expected_letter(rows, today):
+def expected_letter(rows, today, max_ids=None):
     """The lines below the heading that aren't empty, with two spaces between a table's cells."""
     old_score, old_badge, shown_fraction, shown, now, *_ = expected_cells(rows, today)
     earned, total = fraction(rows, today)
@@ -158,7 +164,7 @@ def expected_letter(rows, today):
     if faults and now != "gold":
         yield what_stood_in_the_way(earned, total, [lost for lost, _ in faults])
     if exempt := sorted(row.id for row in rows if kind(row, today) == KINDS["exempt"]):
-        yield f"Not held against you, as the courier failed: {', '.join(exempt)}."
+        yield f"Not held against you, as the courier failed: {listed(exempt, max_ids)}."
     if passed_over := sorted(row.id for row in rows if is_passed_over(row, today)):
         yield f"Passed over, as it's dated after this day: the shipping or cancelling of {', '.join(passed_over)}."
 
@@ -201,7 +207,7 @@ def own_pace(rows, today):
     return outcomes.count("on_time") + outcomes.count("pending")
 
 
-def expected_forecast(rows, today, days, pace):
+def expected_forecast(rows, today, days, pace, max_ids=None):
     """The lines below the heading that aren't empty, with two spaces between a table's cells."""
     supposed = list(as_supposed(rows, today))
     aged = [fraction(supposed if day else rows, today + timedelta(day)) for day in range(days + 1)]
@@ -228,7 +234,7 @@ def expected_forecast(rows, today, days, pace):
     waiting = [row for row in rows if kind(row, today) == KINDS["pending"]]
     for due in sorted({plain_rules.due(row.order.placed_at) for row in waiting}):
         ids = sorted(row.id for row in waiting if plain_rules.due(row.order.placed_at) == due)
-        yield f"Ship by {due}: {', '.join(ids)}."
+        yield f"Ship by {due}: {listed(ids, max_ids)}."
     if waiting:
         lost = sum(3 - age(row, today) // 30 for row in waiting if not row.courier_failed)
         yield f"With all of that late, you would have {badge(aged[0][0], aged[0][1] + lost)} today."
@@ -265,15 +271,15 @@ def compare(sellers, today):
     return {name: cells for name, *cells in (re.split("  +", line) for line in table)}
 
 
-def letters(sellers, today):
+def letters(sellers, today, *options):
     """Each letter's seller and text, in the order that they're printed."""
-    parts = re.split(rf"^== (.*), on {today} ==$", run("explain", sellers, today), flags=re.M)[1:]
+    parts = re.split(rf"^== (.*), on {today} ==$", run("explain", sellers, today, *options), flags=re.M)[1:]
     return list(zip(parts[::2], parts[1::2]))
 
 
-def forecasts(sellers, today, days, pace=None):
+def forecasts(sellers, today, days, pace=None, *others):
     """Each seller's lines, as expected_forecast gives them, in the order that they're printed."""
-    options = ["--days", str(days)] + ([] if pace is None else ["--pace", str(pace)])
+    options = ["--days", str(days)] + ([] if pace is None else ["--pace", str(pace)]) + list(others)
     parts = re.split(rf"^== (.*), forecast on {today} ==$", run("forecast", sellers, today, *options), flags=re.M)[1:]
     return {
         name: [re.sub("  +", "  ", line) for line in letter.splitlines() if line]
@@ -407,6 +413,31 @@ def check_the_forecast_comes_true(sellers, today, days):
             assert latest < day or shown == tables[name][day][0], (name, day)
 
 
+def check_shortened_letters(sellers, today, max_ids):
+    option = ["--max-ids", str(max_ids)]
+    for name, letter in letters(sellers, today, *option):
+        lines = [re.sub("  +", "  ", line) for line in letter.splitlines() if line]
+        expected = list(expected_letter(sellers[name], today, max_ids))
+        assert lines == expected, "\n".join([letter, *expected])
+    for name, lines in forecasts(sellers, today, 3, None, *option).items():
+        expected = list(expected_forecast(sellers[name], today, 3, None, max_ids))
+        assert lines == expected, "\n".join([*lines, "", *expected])
+
+
+def check_shortening_loses_nothing_else(sellers, today):
+    """Sets each line beside the whole one. Only ids may be missing, and never those that are passed over."""
+    for command, start in [("explain", "Not held against you"), ("forecast", "Ship by")]:
+        whole = run(command, sellers, today).splitlines()
+        short = run(command, sellers, today, "--max-ids", "1").splitlines()
+        changed = [(before, after) for before, after in zip(whole, short, strict=True) if before != after]
+        assert changed, "the sample should have a line to shorten"
+        assert any(line.startswith("Passed over") and line.count("S-") > 1 for line in whole), "and one to leave whole"
+        for before, after in changed:
+            kept, left = re.fullmatch(r"(.*) and ([\d,]+) more\.", after).groups()
+            assert before.startswith(start) and before.startswith(f"{kept}, "), (before, after)
+            assert kept.count("S-") + int(left.replace(",", "")) == before.count("S-"), (before, after)
+
+
 def check_day(today, count):
     print(f"checking {today}", flush=True)
     sellers = {f'Şen, "{n}"': random_seller(today) for n in range(count)}
@@ -424,6 +455,10 @@ def check_day(today, count):
     check_forecasts({name: sellers[name] for name in names[:25]}, table, today)
     check_forecasts_with_added_orders({name: sellers[name] for name in names[:100]}, today)
     check_the_forecast_comes_true({name: sellers[name] for name in names[:12]}, today, 90 if today == DAYS[0] else 5)
+
+    some = {name: sellers[name] for name in names[:40]}
+    check_shortened_letters(some, today, 1 + DAYS.index(today))
+    check_shortening_loses_nothing_else(some, today)
 
 
 def main():
