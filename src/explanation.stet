@@ -84,6 +84,13 @@ fn held_back(standing: Standing, next: Goal?) -> Text {
 
 // Returns the ids that a line shows, and the number that are left.
 fn first_ids(ids: [Text], max_ids: MaxIds?) -> (List<Text>, Int) {
+  claim result.0.size == if max_ids is some(most) { min(most, ids.size) } else { ids.size }
+  claim result.0 == ids.sorted()[..result.0.size]
+
+  // No order is lost or made up, and a line that has any shows at least one.
+  claim result.0.size + result.1 == ids.size
+  claim result.0.is_empty() == ids.is_empty()
+
   var shown = ids.sorted()
   if max_ids is some(most) { shown.truncate(most) }
   left = ids.size - shown.size
@@ -91,6 +98,14 @@ fn first_ids(ids: [Text], max_ids: MaxIds?) -> (List<Text>, Int) {
 }
 
 pub fn listed(ids: [Text], max_ids: MaxIds?) -> Text {
+  claim if max_ids is some(most) and ids.size > most {
+    result
+      == printf.replace_control_chars(ids.sorted()[..most].join(", "))
+        + " and {(ids.size - most).with_commas()} more"
+  } else {
+    result == printf.replace_control_chars(ids.sorted().join(", "))
+  }
+
   (shown, left) = first_ids(ids, max_ids)
   text = printf.replace_control_chars(shown.join(", "))
   if left == 0 { text } else { "{text} and {left.with_commas()} more" }
@@ -104,6 +119,9 @@ fn exemptions(standing: Standing, max_ids: MaxIds?) -> Text {
 
 // This line is never shortened, since a seller has to be told of each date that may be mistyped.
 pub fn passed_over(standing: Standing) -> Text {
+  claim standing.passed_over.is_empty()
+    or result.ends_with(" {listed(standing.passed_over, none)}.\n")
+
   ids = standing.passed_over
   if ids.is_empty() { return "" }
   "Passed over, as it's dated after this day: the shipping or cancelling of {listed(ids, none)}.\n"
@@ -116,6 +134,8 @@ fn way_up(next: Goal?) -> Text {
 }
 
 pub fn report(standing: Standing, today: Date, max_ids: MaxIds?) -> Text {
+  claim result.contains(passed_over(standing))
+
   next = goal.next_goal(standing.score)
   paragraphs = [
     headline(standing, today),

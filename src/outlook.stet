@@ -71,6 +71,8 @@ pub fn report(
   chosen_pace: Size?,
   max_ids: MaxIds?,
 ) -> Text {
+  claim result.contains(passed_over(standing))
+
   forecast = Forecast.of(standing.recent, days, chosen_pace)
   paragraphs = [
     headline(standing.seller, forecast, today),
