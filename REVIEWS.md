@@ -38,3 +38,41 @@ Each was tried. The first three are gaps that README.md or NOTES.md already name
 - Files with a byte-order mark, other line endings, UTF-16, odd quotes, control characters or the same content twice. Files that are empty, cut short, linked or piped, and the program's own output as input.
 - Large files, run side by side: `explain` on 2 million orders of one seller (78 s), `compare` on 5 million (160 s), and a 90-day `forecast` for 500,000 sellers (42 s).
 - The feast dates weren't checked, as there's no official calendar here.
+
+## 2027-01-07, a second review, of commit 2c54b9b
+No new bug was found. The code hasn't changed since the review above, so its bug and its questions are still open.
+
+### For the owner to decide
+Each was tried. The first matters most.
+
+**A seller who ships by the forecast's "Ship by" day can lose a badge that the letter says is kept.** Take 8 rows like the first of these and 3 like the second, with different ids:
+
+    G0,Ege,2026-04-27 10:00,2026-04-27 16:00,,,
+    P0,Ege,2026-05-26 10:00,,,,
+
+`forecast --today 2026-05-26 --days 7 --pace 0` shows bronze throughout, and says:
+
+    Ship by 2026-06-01: P0, P1, P2.
+    ...
+    Keeping bronze on every day takes 0 good orders per 30 days.
+
+Now ship those three at 10:00 on 1 June, which is in time, and the first working day after Kurban Bayramı. `explain` gives no badge, 16/22, on all five days from 27 to 31 May. A plain weekend does the same for two days, with the orders placed on 2026-12-10 and 2027-01-08.
+
+This isn't listed as a bug, since the forecast's ticket says that such orders "count as good from tomorrow". But that comes true only if they're shipped by tomorrow, even on a day off, and neither the letter nor README.md says so. Rule 10 in NOTES.md is false if "shipped in time" means by the day that the letter gives. test/model.py ships them by tomorrow, so it doesn't meet this case. Should they count from their deadline, or should the letter say to ship them by tomorrow?
+
+The others are smaller:
+- **An invisible character in an id lets an order count twice.** Seven good orders, and one of them again with U+200E after its id, win bronze. Without the mark, the file is refused for the repeat. A repeated fault is listed twice, under ids that look the same. NOTES.md says that ids are told apart by their exact text, but the owner's answer covers only sellers' names.
+- **A shipping with no time can lose its credit, and the letter doesn't name the order.** Beside seven good orders, `A,Ege,2026-12-21 10:00,2026-12-21,2026-12-21 23:00,buyer,` gives no badge, as it counts as cancelled before shipping. With the shipping at 16:00, it gives bronze. NOTES.md has this rule.
+- **The old score rounds a half to the even side,** which README.md and NOTES.md don't say. So 189 of 200 on time (94.5%) is 94% and silver, though 89.5% and 79.5% are rounded up to their bars. That seller's change is shown as "same", and would be "down" if halves went up. The tests expect this rounding.
+- **Adding 2031 takes more than NOTES.md says.** In a scratch copy with that year in `FEASTS`, `stet build` gave a program that uses the new days, but `stet release` failed at src/old_system.tests:49. That test takes 2031 as its unknown year, as do others in src/main.tests, src/standing.tests and test/legacy.py.
+- **README.md's 1.2 GB for two million orders depends on how they're spread.** Counting the Python process, they took 0.8 GB among 1,000 sellers, and 3.1 GB as one seller's.
+
+### What was tried
+All on the program that `stet release` builds.
+- `compare` and `explain` against a model written for this review, with 2,400 sellers and 63,646 orders on 60 days from 2024 to 2030, most of them near a holiday. It checked the old scores and badges, the new ones, the changes, the ranking, each fault's row, and the exempt and passed-over ids. Shippings and cancellings were drawn around the deadline and the day, with ties and bare dates, in files with each of the four separators. Nothing differed.
+- Week dates, days of the year, zone tags, long fractions, leap seconds, the years 0 and 9999, and a database's ways to write "no date". A second of 60 runs on into the next minute, so a shipping at 23:59:60 on the day it's due is late.
+- Spaces outside a cell's quotes, a lone quote inside a cell, and Excel's `sep=` line. Each refuses the file. With only a header, `explain` and `forecast` print nothing and exit with 0.
+- Running through a link, from a moved folder, with no environment, in other time zones, and with another `seller_rating.py` in the current folder and on `PYTHONPATH`. None changed the answer. If an option is given twice, the last one counts.
+- Four runs at once, a file that's overwritten during a run, a slow reader, and closed standard streams. The answers were right, and closed output exits with 3. Killing the Python process gives exit code 101 and no scores, and killing the command leaves no process behind.
+- Five million blank rows, 16,384 columns, a name with 400,000 accents, and a name of 5,000 letters among 50,000 sellers, each in under 3 s. A 90-day forecast of a million orders that aren't due yet took about 25 s, at the lowest pace and at the highest.
+- The feast dates still haven't been checked.
