@@ -14,8 +14,10 @@ import subprocess
 import sys
 from bisect import bisect_left
 from collections import Counter, namedtuple
+from concurrent.futures import ProcessPoolExecutor
 from datetime import date, datetime, time, timedelta
 from fractions import Fraction
+from functools import cache
 
 sys.dont_write_bytecode = True
 import plain_rules
@@ -43,7 +45,7 @@ COLUMNS = "order_id seller placed_at shipped_at cancelled_at cancelled_by courie
 
 Order = namedtuple("Order", "placed_at shipped_at cancelled_at cancelled_by", defaults=[None] * 3)
 Row = namedtuple("Row", "id order courier_failed")
-rng = random.Random(1)
+rng = random.Random()
 
 
 def event_after(placed, hours):
@@ -98,6 +100,7 @@ def fraction(rows, today):
     return earned, earned + lost + 6
 
 
+@cache
 def badge(earned, total):
     return [name for name, bar in BARS.items() if Fraction(earned, total) >= Fraction(bar, 100)][-1]
 
@@ -260,9 +263,10 @@ def run(command, sellers, today, *options):
         for id, (placed_at, shipped_at, cancelled_at, cancelled_by), courier_failed in rows
     ]
     rng.shuffle(lines)
-    with open("orders.csv", "w", newline="", encoding="utf-8") as file:
+    path = f"orders-{os.getpid()}.csv"
+    with open(path, "w", newline="", encoding="utf-8") as file:
         csv.writer(file).writerows([COLUMNS, *lines])
-    arguments = [os.environ["PROGRAM"], command, "orders.csv", "--today", str(today), *options]
+    arguments = [os.environ["PROGRAM"], command, path, "--today", str(today), *options]
     return subprocess.check_output(arguments, encoding="utf-8")
 
 
@@ -440,6 +444,7 @@ def check_shortening_loses_nothing_else(sellers, today):
 
 def check_day(today, count):
     print(f"checking {today}", flush=True)
+    rng.seed(str(today))
     sellers = {f'Şen, "{n}"': random_seller(today) for n in range(count)}
     table = compare(sellers, today)
     check_comparison(sellers, table, today)
@@ -463,9 +468,9 @@ def check_day(today, count):
 
 def main():
     count = int(sys.argv[1]) if sys.argv[1:] else 400
-    check_day(DAYS[0], count)
-    for today in DAYS[1:]:
-        check_day(today, count // 4)
+    with ProcessPoolExecutor() as pool:
+        list(pool.map(check_day, DAYS, [count if today == DAYS[0] else count // 4 for today in DAYS]))
 
 
-main()
+if __name__ == "__main__":
+    main()
