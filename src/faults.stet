@@ -37,3 +37,25 @@ pub fn count_decisive(score: Score, faults: [ClassifiedOrder], badge: Badge) -> 
 
   if rest.reaches(badge) { faults.size } else { none }
 }
+
+// Here `after` is `before` with its first listed faults shipped on time, and in any order. This
+// scores it afresh, so it doesn't rely on the arithmetic above.
+pub proof fn the_stated_count_is_exact(
+  before: [ClassifiedOrder],
+  listed: List<ClassifiedOrder>,
+  shipped: Size,
+  after: [ClassifiedOrder],
+  badge: Badge,
+  stated: Size?,
+) {
+  require ranked(before) == listed, shipped <= listed.size
+  require count_decisive(Score.of(before), listed, badge) == stated
+  require is_permutation(
+    after,
+    before.filter(order => order.lost() == 0)
+      + listed[..shipped].map(order => ClassifiedOrder { ..order, outcome: :on_time })
+      + listed[shipped..],
+  )
+
+  claim Score.of(after).reaches(badge) == (stated is some(count) and shipped >= count)
+}

@@ -338,6 +338,29 @@ def check_the_promise(sellers, table, today):
             assert after[name][4] == RANKS[RANKS.index(promised) - short_by], (name, after[name])
 
 
+def with_first_faults_shipped(rows, letter, count):
+    ids = re.findall(r"^(S-\d+)  ", letter, flags=re.M)[:count]
+    return [row._replace(order=Order(row.order.placed_at, row.order.placed_at)) if row.id in ids else row for row in rows]
+
+
+def check_what_stood_in_the_way(sellers, table, today):
+    """Ships the printed number of faults on time in the file, and then one fewer, or all if none would do."""
+    enough, too_few = {}, {}
+    for name, letter in letters(sellers, today):
+        if told := re.search(r"the first (\d*) ?orders? listed.* you would have reached (\w+)", letter):
+            count = int(told[1] or 1)
+            assert RANKS.index(told[2]) == RANKS.index(table[name][4]) + 1, letter
+            enough[name] = with_first_faults_shipped(sellers[name], letter, count)
+            too_few[name] = with_first_faults_shipped(sellers[name], letter, count - 1)
+        elif "Even with no faults" in letter:
+            too_few[name] = with_first_faults_shipped(sellers[name], letter, None)
+    assert 0 < len(enough) < len(too_few), "the sample should have both kinds of letter"
+    for name, cells in compare(enough, today).items():
+        assert BARS[cells[4]] > BARS[table[name][4]], f"{name} is told of too few faults"
+    for name, cells in compare(too_few, today).items():
+        assert cells[4] == table[name][4], f"{name} needed fewer faults shipped than the letter says"
+
+
 def with_exempt_orders(sellers, today):
     placed = datetime.combine(today, time(9)) - timedelta(days=20)
     exempt = [Row("X-1", Order(placed), True), Row("X-2", Order(placed, None, placed, "seller"), True)]
@@ -451,6 +474,7 @@ def check_day(today, count):
     check_summary(sellers, table, today)
     check_letters(sellers, table, today)
     check_the_promise(sellers, table, today)
+    check_what_stood_in_the_way(sellers, table, today)
     check_exempt_orders(sellers, table, today)
     check_faultless_orders(sellers, table, today)
     check_mistyped_years(sellers, today)
