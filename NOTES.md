@@ -26,6 +26,7 @@
 12. Adding a faultless order never lowers my forecast score on any day, and adding an exempt one changes no score or pace in anyone's forecast.
 13. The ids that a line shows, and the number that it says are left, add up to all of that line's orders.
 14. `--max-ids` changes no score, badge, number of good orders or pace.
+15. If I'm told that shipping my first N faults on time would have reached a badge, it would, and N − 1 wouldn't.
 
 ## Other rules that a user would notice
 - An order is due by the end of the working day after work can begin. That's the day it's placed, if that's a working day and it's before 15:00, and otherwise the next working day. Working days are Monday to Friday, less national holidays and feasts.

@@ -67,7 +67,7 @@ fn what_stood_in_the_way(score: Score, ranked: [ClassifiedOrder], badge: Badge) 
     else return "Even with no faults, you would have too few recent orders for {badge.title}.\n"
 
   which = if count == 1 { "the first order" } else { "the first {count} orders" }
-  "Without {which} listed, you would have reached {badge.title}.\n"
+  "Had {which} listed been shipped on time, you would have reached {badge.title}.\n"
 }
 
 fn held_back(standing: Standing, next: Goal?) -> Text {

@@ -26,10 +26,11 @@ test "a faultless seller is only short of orders" {
 
 test "a seller is told how many faults stood in the way" {
   late = [classified(:late), classified(:late)]
-  expect told(good_today(12) + late)
-    .contains("\nWithout the first order listed, you would have reached bronze.\n")
   expect told(good_today(11) + late)
-    .contains("\nWithout the first 2 orders listed, you would have reached bronze.\n")
+    .contains("\nHad the first order listed been shipped on time, you would have reached bronze.\n")
+  expect told(good_today(10) + late).contains(
+    "\nHad the first 2 orders listed been shipped on time, you would have reached bronze.\n"
+  )
 }
 
 test "a seller with gold still sees each fault" {

@@ -18,12 +18,14 @@ test "only faults are named, the costliest first" {
   expect names.join(" ") == "cancelled newer tie-a tie-b old"
 }
 
-// The faults cost 4, 3, 3, 3 and 1, and bronze allows a lost point for every four earned.
+// The faults cost 4, 3, 3, 3 and 1, and would have earned 2, 3, 3, 3 and 1. Bronze allows a lost
+// point for every four earned.
 test "the more good orders there are, the fewer faults stand in the way" {
-  counts = [7, 8, 10, 21, 22, 26, 27].map(good => {
+  counts = [3, 4, 5, 6, 7, 8, 10, 11, 15, 16, 20, 21, 22, 26, 27].map(good => {
     orders = mixed_orders() + good_today(good)
     count_decisive(Score.of(orders), ranked(orders), :bronze)
   })
 
-  expect counts == [none, some(5), some(4), some(2), some(1), some(1), some(0)]
+  expect counts.map(count => count.map(n => "{n}") else "none").join(" ")
+    == "none 5 5 4 4 4 4 3 3 2 2 1 1 1 0"
 }

@@ -52,7 +52,7 @@ test "explain tells one seller the whole story" with scenarios {
     Held back by  Why                      Was due     Days old  Points lost
     S-1037        cancelled by the seller  2026-12-22        16            6
     S-1013        not shipped on time      2026-11-24        44            2
-    Without the first 2 orders listed, you would have reached silver.
+    Had the first 2 orders listed been shipped on time, you would have reached silver.
     Not held against you, as the courier failed: S-1052.
 
     23 more good orders today would earn silver, which takes 90%.

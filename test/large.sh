@@ -17,7 +17,7 @@ grep -qxF 'Badges on 2027-01-06: 0 up, 50000 down, 1 same.' out
 "$PROGRAM" explain orders.csv --today 2027-01-06 > out
 test "$(grep -c '^==' out)" = 50001
 test "$(grep -c 'not shipped on time  2026-12-15' out)" = 75000
-grep -qxF 'Without the first 56252 orders listed, you would have reached bronze.' out
+grep -qxF 'Had the first 45002 orders listed been shipped on time, you would have reached bronze.' out
 
 "$PROGRAM" forecast orders.csv --today 2027-01-06 --days 90 --pace 1000000 > out
 test "$(grep -c '^==' out)" = 50001

@@ -165,7 +165,7 @@ def expected_letter(rows, today, max_ids=None):
     for lost, row in faults:
         yield f"{row.id}  {kind(row, today)}  {plain_rules.due(row.order.placed_at)}  {age(row, today)}  {lost}"
     if faults and now != "gold":
-        yield what_stood_in_the_way(earned, total, [lost for lost, _ in faults])
+        yield what_stood_in_the_way(earned, total, [(lost, 3 - age(row, today) // 30) for lost, row in faults])
     if exempt := sorted(row.id for row in rows if kind(row, today) == KINDS["exempt"]):
         yield f"Not held against you, as the courier failed: {listed(exempt, max_ids)}."
     if passed_over := sorted(row.id for row in rows if is_passed_over(row, today)):
@@ -178,13 +178,14 @@ def expected_letter(rows, today, max_ids=None):
         yield f"{counted(count, 'more good order')} today would earn {better}, which takes {BARS[better]}%."
 
 
-def what_stood_in_the_way(earned, total, losses):
-    """Takes out one fault at a time, until the badge changes."""
+def what_stood_in_the_way(earned, total, faults):
+    """Ships one fault at a time, until the badge changes. Each is what it lost, and its weight."""
     better, _ = goal(earned, total)
-    for count in range(1, len(losses) + 1):
-        if badge(earned, total - sum(losses[:count])) != badge(earned, total):
+    for count in range(1, len(faults) + 1):
+        lost, gained = map(sum, zip(*faults[:count]))
+        if badge(earned + gained, total + gained - lost) != badge(earned, total):
             which = "order" if count == 1 else f"{count} orders"
-            return f"Without the first {which} listed, you would have reached {better}."
+            return f"Had the first {which} listed been shipped on time, you would have reached {better}."
     return f"Even with no faults, you would have too few recent orders for {better}."
 
 
@@ -347,7 +348,7 @@ def check_what_stood_in_the_way(sellers, table, today):
     """Ships the printed number of faults on time in the file, and then one fewer, or all if none would do."""
     enough, too_few = {}, {}
     for name, letter in letters(sellers, today):
-        if told := re.search(r"the first (\d*) ?orders? listed.* you would have reached (\w+)", letter):
+        if told := re.search(r"Had the first (\d*) ?orders? listed .* reached (\w+)", letter):
             count = int(told[1] or 1)
             assert RANKS.index(told[2]) == RANKS.index(table[name][4]) + 1, letter
             enough[name] = with_first_faults_shipped(sellers[name], letter, count)
