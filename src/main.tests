@@ -985,3 +985,70 @@ test "a fault that's supposed shipped earns its own weight, whatever it lost" wi
     expect run_on_rows("explain", rows) == CommandResult { stdout: expected }
   })
 }
+
+test "a forecast shows the badge that's lost while orders wait out a feast" with scenarios {
+  rows = prompt_rows(8, "G", "Ege", "2026-04-27") + """
+    P1,Ege,2026-05-26 10:00,,,,
+    P2,Ege,2026-05-26 10:00,,,,
+    P3,Ege,2026-05-26 10:00,,,,
+    """
+
+  expected = """
+    == Ege, forecast on 2026-05-26 ==
+    At 0 good orders per 30 days, with no new faults:
+
+    Day         Points  Score  Badge
+    2026-05-26   24/30  80.0%  bronze
+    2026-05-27   16/22  72.7%  no badge
+    2026-06-01   25/31  80.6%  bronze
+    2026-06-02   25/31  80.6%  bronze
+
+    Ship by 2026-06-01: P1, P2, P3.
+    With all of that late, you would have no badge today.
+
+    Keeping bronze on every day takes 90 good orders per 30 days.
+    Having silver on 2026-06-02 takes 43 good orders per 30 days.
+
+    """
+
+  with_tool(() => {
+    write_file("rows.csv", header + rows)
+    expect run_command("forecast rows.csv --today 2026-05-26 --days 7 --pace 0")
+      == CommandResult { stdout: expected }
+  })
+}
+
+test "a forecast counts each order from its own deadline, or tomorrow if it's today"
+    with scenarios {
+  rows = prompt_rows(8, "G", "Ege", "2026-12-10") + """
+    A1,Ege,2027-01-07 10:00,,,,
+    B1,Ege,2027-01-08 10:00,,,,
+    B2,Ege,2027-01-08 11:00,,,,yes
+    C1,Ege,2027-01-08 15:00,,,,
+    """
+
+  expected = """
+    == Ege, forecast on 2027-01-08 ==
+    At 12 good orders per 30 days, with no new faults:
+
+    Day         Points  Score  Badge
+    2027-01-08   24/30  80.0%  bronze
+    2027-01-09   19/25  76.0%  no badge
+    2027-01-11   28/34  82.3%  bronze
+
+    Ship by 2027-01-08: A1.
+    Ship by 2027-01-11: B1, B2.
+    Ship by 2027-01-12: C1.
+    With all of that late, you would have no badge today.
+
+    Keeping bronze on every day takes 60 good orders per 30 days.
+    Having silver on 2027-01-11 takes 100 good orders per 30 days.
+
+    """
+
+  with_tool(() => {
+    write_file("rows.csv", header + rows)
+    expect run_command("forecast rows.csv --today 2027-01-08 --days 3")
+      == CommandResult { stdout: expected }
+  })
+}
