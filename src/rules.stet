@@ -1,5 +1,5 @@
 // SPEC.md's three rules, stated of the orders that the command is given. Each compares two runs on
-// one day, and holds whatever order the rows are in. A fourth compares a forecast with a later run.
+// one day, and holds whatever order the rows are in. Two more compare a forecast with a later run.
 //
 // Nothing is proved about Python, so `outcome_of` stands for the old system. It may classify in any
 // way at all, as long as an order gets the same outcome in both runs.
@@ -284,4 +284,61 @@ pub proof fn the_forecast_comes_true(
     == before.recent.sum(order => loses_on(order, day))
   prove expired.sum(order => earns(order, outcome_of(order), later)) == 0
   prove expired.sum(order => loses(order, outcome_of(order), later)) == 0
+}
+
+// Here each order that wasn't due yet is shipped on any day up to the one that the letter gives, so
+// until then it may still be waiting. The rest is as above.
+pub proof fn shipping_by_the_deadlines_keeps_up_with_the_forecast(
+  before: Standing,
+  after: Standing,
+  given: [Order],
+  settled: [Order],
+  expired: [Order],
+  added: [Order],
+  longer: [Order],
+  today: Date,
+  later: Date,
+  outcome_of: fn(Order) -> Outcome,
+  days: Days,
+  chosen_pace: Size?,
+  told: Forecast,
+  day: Day,
+) {
+  require before.is_of(before.seller, given, today)
+  require Forecast.of(before.recent, days, chosen_pace) == told
+  require 1 <= day <= days, later.day_number() == today.day_number() + day
+  require is_permutation(longer, settled + expired + added),
+    is_scored(after, longer, later, outcome_of)
+  require settled.size == before.recent.size
+  require every at, order in before.recent {
+    settled[at].age_in_days(today) == order.age_in_days
+      and settled[at].courier_failed == order.courier_failed
+      and if order.outcome is :pending {
+        outcome_of(settled[at]) is :on_time
+          or (outcome_of(settled[at]) is :pending and later.is_before(order.ship_by))
+      } else {
+        outcome_of(settled[at]) == order.outcome
+      }
+  }
+
+  require every order in expired { order.age_in_days(today) >= 90 }
+  require came_at_pace(added, today, day, told.pace, outcome_of)
+
+  claim is_no_worse(after.score, told.scores[day])
+  claim after.score.badge().percent >= told.scores[day].badge().percent
+
+  the_score_adds_up_the_given_orders(after, longer, later, outcome_of)
+  new_orders_earn_their_worth(added, today, later, day, told.pace, outcome_of)
+  prove every at, order in before.recent {
+    earns(settled[at], outcome_of(settled[at]), later) >= earns_on(order, day)
+      and loses(settled[at], outcome_of(settled[at]), later) == loses_on(order, day)
+  }
+
+  prove settled.sum(order => earns(order, outcome_of(order), later))
+    >= before.recent.sum(order => earns_on(order, day))
+  prove settled.sum(order => loses(order, outcome_of(order), later))
+    == before.recent.sum(order => loses_on(order, day))
+  prove expired.sum(order => earns(order, outcome_of(order), later)) == 0
+  prove expired.sum(order => loses(order, outcome_of(order), later)) == 0
+  prove after.score.earned >= told.scores[day].earned and after.score.lost == told.scores[day].lost
 }

@@ -73,6 +73,12 @@ def good_row(id, today):
     return Row(id, Order(placed, rng.choice([shipped, datetime.combine(today, time.max)])), rng.random() < 0.05)
 
 
+def unshipped_row(id, today):
+    """An order of today or yesterday, so it isn't due yet."""
+    placed = datetime.combine(today - timedelta(rng.randrange(2)), time(rng.randrange(24)))
+    return Row(id, Order(placed), rng.random() < 0.3)
+
+
 def random_seller(today):
     fault_rate = rng.choice([0, 0.03, 0.1, 0.3, 1])
     return [random_row(f"S-{n}", fault_rate, today) for n in range(rng.randint(1, rng.choice([10, 60, 400])))]
@@ -441,6 +447,27 @@ def check_the_forecast_comes_true(sellers, today, days):
             assert latest < day or shown == tables[name][day][0], (name, day)
 
 
+def check_shipping_by_the_printed_days(sellers, today):
+    """Ships each order on the day that its letter gives, or at any time before, and scores each day."""
+    days = 7
+    sellers = {name: rows + [unshipped_row(f"W-{n}", today) for n in range(3)] for name, rows in sellers.items()}
+    future = {}
+    for name, lines in forecasts(sellers, today, 1, 0).items():
+        deadlines = re.findall(r"^Ship by (\S+): (.*)\.$", "\n".join(lines), flags=re.M)
+        due = {id: date.fromisoformat(day) for day, ids in deadlines for id in ids.split(", ")}
+        future[name] = []
+        for row in as_supposed(sellers[name], today):
+            if row.id in due:
+                day = rng.choice([due[row.id], rng.choice(plain_rules.days(today, due[row.id]))])
+                row = row._replace(order=Order(row.order.placed_at, datetime.combine(day, time.max)))
+            future[name].append(row)
+    for ahead in range(1, days + 1):
+        day = today + timedelta(ahead)
+        scored = compare(future, day)
+        for name, lines in forecasts(sellers, today, ahead, 0).items():
+            assert Fraction(scored[name][2]) >= Fraction(table_of(lines)[day][0]), f"{name} is below it on {day}"
+
+
 def check_shortened_letters(sellers, today, max_ids):
     option = ["--max-ids", str(max_ids)]
     for name, letter in letters(sellers, today, *option):
@@ -485,6 +512,7 @@ def check_day(today, count):
     check_forecasts({name: sellers[name] for name in names[:25]}, table, today)
     check_forecasts_with_added_orders({name: sellers[name] for name in names[:100]}, today)
     check_the_forecast_comes_true({name: sellers[name] for name in names[:12]}, today, 90 if today == DAYS[0] else 5)
+    check_shipping_by_the_printed_days({name: sellers[name] for name in names[:12]}, today)
 
     some = {name: sellers[name] for name in names[:40]}
     check_shortened_letters(some, today, 1 + DAYS.index(today))
