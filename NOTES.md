@@ -27,6 +27,7 @@
 13. The ids that a line shows, and the number that it says are left, add up to all of that line's orders.
 14. `--max-ids` changes no score, badge, number of good orders or pace.
 15. If I'm told that shipping my first N faults on time would have reached a badge, it would, and N − 1 wouldn't.
+16. If I ship by each "Ship by" day, and the other suppositions come true, my score is never below the forecast's.
 
 ## Other rules that a user would notice
 - An order is due by the end of the working day after work can begin. That's the day it's placed, if that's a working day and it's before 15:00, and otherwise the next working day. Working days are Monday to Friday, less national holidays and feasts.
@@ -46,7 +47,7 @@
 - The good orders that earn a badge are placed and shipped on the day, whether or not it's a working day.
 - The number of good orders holds for that day alone, since orders age and fall due overnight.
 - A forecast's table has a row for today, for each day whose badge differs from the day before's, and for the last day. No day appears twice.
-- An order that isn't due yet isn't exempt, even if its courier failed. A forecast counts it as good from tomorrow, and in the seller's own pace. It's exempt only in "With all of that late", which scores today with those orders late.
+- An order that isn't due yet isn't exempt, even if its courier failed. A forecast counts it as good from its "Ship by" day, or from tomorrow if that's today, and in the seller's own pace. It's exempt only in "With all of that late", which scores today with those orders late.
 - The pace that keeps a badge is the least at which no day of the forecast has a lower badge than today's. A seller with no badge isn't given one. The pace for the next badge is the least at which the last day has that badge or better, whatever happens on the way.
 - Those two paces don't depend on `--pace`, and may be 0. They, and a seller's own pace, may be above the limit of `--pace`.
 - A forecast needs only the feast days that `explain` needs today, so it may run into a year that `explain` can't score.

@@ -25,7 +25,8 @@ spec fn weight_at(age: Int) -> Int {
 }
 
 pub spec fn earns_on(order: ClassifiedOrder, day: Int) -> Int {
-  is_good = order.outcome is :on_time or (order.outcome is :pending and day > 0)
+  is_good = order.outcome is :on_time
+    or (order.outcome is :pending and day > 0 and day >= order.due_in_days)
   if is_good { weight_at(order.age_in_days + day) } else { 0 }
 }
 
@@ -51,9 +52,11 @@ spec fn is_enough(pace: Int, badge: Badge, aged: Score, day: Int) -> Bool {
   100 * earned >= badge.percent * (earned + aged.lost + 6)
 }
 
-// An order that isn't due yet is supposed to be shipped in time, and is good from tomorrow.
+// An order that isn't due yet is supposed to be shipped on its last day. It's good from then, or
+// from tomorrow if that's today.
 fn verdict_on(order: ClassifiedOrder, day: Day) -> Verdict {
-  if day > 0 and order.verdict() is :not_due { :good } else { order.verdict() }
+  verdict = order.verdict()
+  if verdict is :not_due and day >= max(order.due_in_days, 1) { :good } else { verdict }
 }
 
 // The score on a day, if no new order comes.

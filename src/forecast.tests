@@ -10,9 +10,19 @@ test "credits and faults age, and then drop out" {
   expect fractions(forecast, [0, 1, 30, 31, 60, 61, 90]) == "3/15 2/14 2/12 1/11 1/9 0/8 0/6"
 }
 
-test "an order that isn't due yet is good from tomorrow, at its own age" {
-  order = ClassifiedOrder { ..classified(:pending, 2), courier_failed: each(false, true) }
+test "an order that's due today or tomorrow is good from tomorrow, at its own age" {
+  order = ClassifiedOrder {
+    ..classified(:pending, 2),
+    due_in_days: each(0, 1),
+    courier_failed: each(false, true),
+  }
+
   expect fractions(Forecast.of([order], 30, 0), [0, 1, 27, 28]) == "0/6 3/9 3/9 2/8"
+}
+
+test "an order that's due later counts for nothing until that day" {
+  order = ClassifiedOrder { ..classified(:pending, 2), due_in_days: 6 }
+  expect fractions(Forecast.of([order], 30, 0), [0, 1, 5, 6, 27, 28]) == "0/6 0/6 0/6 3/9 3/9 2/8"
 }
 
 test "a seller's own pace counts the last 30 days' orders that are prompt or not due yet" {
@@ -38,11 +48,14 @@ test "the next badge may take no new orders, or more than --pace allows" {
 
 test "each stated pace does what it says, as does a higher one, and a lower one doesn't" (
   good: List<(u8, u8)>,
-  others: List<(Outcome, u8)>,
+  others: List<(Outcome, u8, u8)>,
   days: Days,
   more: u16,
 ) {
-  var recent = others.map(((outcome, age)) => classified(outcome, age % 90))
+  var recent = others.map(((outcome, age, due)) => {
+    ClassifiedOrder { ..classified(outcome, age % 90), due_in_days: due % 10 }
+  })
+
   for (count, age) in good.first_items(4) {
     recent.append(List.filled(count, classified(:on_time, age % 90)))
   }

@@ -6,6 +6,7 @@ pub data ClassifiedOrder {
   id: Text,
   age_in_days: Int,
   ship_by: Date,
+  due_in_days: Int,  // from the day to ship_by, so it's negative once that has passed
   outcome: Outcome,
   courier_failed: Bool,
 }

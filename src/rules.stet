@@ -242,6 +242,7 @@ proof fn new_orders_earn_their_worth(
 pub proof fn the_forecast_comes_true(
   before: Standing,
   after: Standing,
+  given: [Order],
   settled: [Order],
   expired: [Order],
   added: [Order],
@@ -254,6 +255,7 @@ pub proof fn the_forecast_comes_true(
   told: Forecast,
   day: Day,
 ) {
+  require before.is_of(before.seller, given, today)
   require Forecast.of(before.recent, days, chosen_pace) == told
   require 1 <= day <= days, later.day_number() == today.day_number() + day
   require is_permutation(longer, settled + expired + added),
@@ -263,7 +265,11 @@ pub proof fn the_forecast_comes_true(
     settled[at].age_in_days(today) == order.age_in_days
       and settled[at].courier_failed == order.courier_failed
       and outcome_of(settled[at])
-        == if order.outcome is :pending { :on_time } else { order.outcome }
+        == if order.outcome is :pending and not later.is_before(order.ship_by) {
+          :on_time
+        } else {
+          order.outcome
+        }
   }
 
   require every order in expired { order.age_in_days(today) >= 90 }

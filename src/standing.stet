@@ -28,6 +28,7 @@ pub spec fn Standing.is_of(self, seller: Str, orders: [Order], today: Date) -> B
     and (every at, order in given {
       @recent[at].id == order.id
         and @recent[at].age_in_days == order.age_in_days(today)
+        and @recent[at].due_in_days == @recent[at].ship_by.day_number() - today.day_number()
         and @recent[at].courier_failed == order.courier_failed
         and (if order.is_placed_and_shipped_on(today) { @recent[at].outcome is :on_time })
     })
@@ -74,6 +75,7 @@ pub fn Standing.of(seller: Str, orders: [Order], today: Date) -> Standing {
       id: order.id,
       age_in_days: order.age_in_days(today),
       ship_by: classification.ship_by,
+      due_in_days: time.days_between(today, classification.ship_by),
       outcome: classification.outcome,
       courier_failed: order.courier_failed,
     })

@@ -201,14 +201,14 @@ def new_orders(pace, day):
 
 
 def as_supposed(rows, today):
-    """The orders placed so far, with nothing from after today, and shipped in time if they aren't due yet."""
+    """The orders placed so far, with nothing from after today, and shipped on their last day if they aren't due yet."""
     for row in rows:
         placed, shipped, cancelled, party = row.order
         shipped, cancelled = (at if at and at.date() <= today else None for at in (shipped, cancelled))
         if age(row, today) < 0:
             continue
         if plain_rules.outcome(row.order, today) == "pending":
-            shipped = datetime.combine(min(plain_rules.due(placed), today + timedelta(1)), time.max)
+            shipped = datetime.combine(plain_rules.due(placed), time.max)
         yield row._replace(order=Order(placed, shipped, cancelled, cancelled and party))
 
 
@@ -511,7 +511,7 @@ def check_day(today, count):
     names = list(sellers)
     check_forecasts({name: sellers[name] for name in names[:25]}, table, today)
     check_forecasts_with_added_orders({name: sellers[name] for name in names[:100]}, today)
-    check_the_forecast_comes_true({name: sellers[name] for name in names[:12]}, today, 90 if today == DAYS[0] else 5)
+    check_the_forecast_comes_true({name: sellers[name] for name in names[:12]}, today, 90 if today == DAYS[0] else 7)
     check_shipping_by_the_printed_days({name: sellers[name] for name in names[:12]}, today)
 
     some = {name: sellers[name] for name in names[:40]}
