@@ -318,6 +318,15 @@ test "an order can't be counted twice through a no-break space" with scenarios {
   })
 }
 
+test "an order can't be counted twice through an invisible character" with scenarios {
+  rows = prompt_rows(7, "G", "Ege", "2026-12-21")
+    + "G1\u{200e},Ege,2026-12-21 10:00,2026-12-21 16:00,,,\n"
+
+  with_tool(() => {
+    expect run_on_rows("compare", rows) == refusal(1, "order G1 of line 2 is repeated, on line 9")
+  })
+}
+
 test "--seller finds a name that's written as it is in the file" with scenarios {
   with_tool(() => {
     expect run_on_edited("explain --seller 'Ege Zeytin '", "Ege Zeytin", "Ege Zeytin ")
