@@ -180,6 +180,45 @@ test "an id can't be counted twice by padding it, or by putting other rows betwe
   expect problem(header + rows) == "order 1 of line 2 is repeated, on line 5"
 }
 
+// The codes of the characters that are no part of an id. Both ends of a range are included.
+const invisible_codes: List<Int> = [
+  (0xad, 0xad),
+  (0x200b, 0x200f),
+  (0x202a, 0x202e),
+  (0x2060, 0x206f),
+  (0xfeff, 0xfeff),
+].flat_map(((first, last)) => List.filled_by(last - first + 1, at => first + at))
+
+fn text_of(code: Int) -> Text { "{Char.of(u32(code)) else panic("that's a character")}" }
+
+test "invisible characters change nothing, wherever they stand in an id" (marks: List<(u8, u8)>) {
+  // They may hide a space from trimming, part a letter from its accent, or be all that there is.
+  id = each("G1", " G 1\u{a0}", "S\u{327}1", "", " ", "\n1\n", "1\n2")
+  var chars = id.chars.map(char => "{char}")
+  for (at, which) in marks {
+    mark = text_of(invisible_codes[Int(which) % invisible_codes.size])
+    chars.insert(Int(at) % (chars.size + 1), mark)
+  }
+
+  rest = ",a,2026-12-14 10:00,,,,\n"
+  (plain, marked) = ("\"{id}\"{rest}", "\"{chars.join("")}\"{rest}")
+  expect problem(header + plain + marked) == problem(header + plain + plain)
+  expect problem(header + marked) == problem(header + plain)
+  if problem(header + plain) == "no problem" {
+    expect read_by_seller(header + marked) == read_by_seller(header + plain)
+  }
+}
+
+test "an id loses only the invisible characters, and a seller's name loses none" {
+  for code in 0x80..0x20000 {
+    if 0xd800 <= code <= 0xdfff { continue }
+    written = "1{text_of(code)}2"
+    sellers = read_by_seller("{header}{written},{written},2026-12-14 10:00,,,,")
+    kept = unicode.nfc(written)
+    expect sellers[kept][0].id == if invisible_codes.has(code) { "12" } else { kept }
+  }
+}
+
 test "the header has to name every column, even with no orders below it" {
   expect read_by_seller(header).is_empty()
   expect problem("") == "there's no column order_id"
