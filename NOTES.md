@@ -41,7 +41,8 @@
 - A shipping with no time comes after a buyer's cancellation that has a time on the same day, so that order counts as cancelled before shipping. If neither has a time, the shipping comes first.
 - Extra columns are ignored, whatever they're called, and so are blank lines and rows whose cells are all blank, even above the header. Any other row with the wrong number of cells is a bad row. A column that matters can't be given twice.
 - The separator is whichever of comma, semicolon, tab and bar finds the columns in the header. `courier_failed` may also be true or false, y or n, t or f, on or off, or 1 or 0, in either case.
-- Spaces of any kind and line breaks around a cell are dropped, and an accented letter is the same whether it's written as one character or two. Otherwise sellers and ids are told apart by their exact text, so "Işık" and "ışık" are two sellers. `--seller` is read in the same way.
+- Spaces of any kind and line breaks around a cell are dropped, and an accented letter is the same whether it's written as one character or two. Otherwise sellers, and ids once their invisible characters are dropped, are told apart by their exact text, so "Işık" and "ışık" are two sellers. `--seller` is read in the same way.
+- An id that has only invisible characters is a blank id, and refuses the file, even if the rest of its row is blank.
 - Sellers are listed by score, best first, and then by the bytes of their names. Faults are listed costliest first, then newest first, and then by id. Exempt and passed-over orders, and a forecast's orders of one deadline, are listed by the bytes of their ids.
 - Fractions aren't reduced, so that both numbers can be traced to orders.
 - The good orders that earn a badge are placed and shipped on the day, whether or not it's a working day.
