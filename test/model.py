@@ -41,6 +41,7 @@ KINDS = {
     "expired": "90 or more days old",
     "future": "placed after this day",
 }
+CHECK_THE_YEAR = "Too old to count, but check the year it was placed"
 COLUMNS = "order_id seller placed_at shipped_at cancelled_at cancelled_by courier_failed".split()
 
 Order = namedtuple("Order", "placed_at shipped_at cancelled_at cancelled_by", defaults=[None] * 3)
@@ -88,9 +89,12 @@ def age(row, today):
     return (today - row.order.placed_at.date()).days
 
 
+def event_days(row):
+    return [at.date() for at in (row.order.shipped_at, row.order.cancelled_at) if at]
+
+
 def is_passed_over(row, today):
-    events = [row.order.shipped_at, row.order.cancelled_at]
-    return 0 <= age(row, today) <= 89 and any(at and at.date() > today for at in events)
+    return 0 <= age(row, today) <= 89 and any(day > today for day in event_days(row))
 
 
 def points(row, today):
@@ -413,6 +417,24 @@ def check_mistyped_years(sellers, today):
         assert f"the shipping or cancelling of {rows[name].id}.\n" in told[name], told[name]
 
 
+def check_earlier_years(sellers, today):
+    """Moves a placing back by years. If the order counted, and was shipped or cancelled, every report says so."""
+    mistyped = {}
+    for name, rows in sellers.items():
+        counted_rows = [row for row in rows if points(row, today) != (0, 0)]
+        if rows := [row for row in counted_rows if any(day <= today for day in event_days(row))]:
+            row = rng.choice(rows)
+            placed = row.order.placed_at
+            placed = placed.replace(year=placed.year - (4 if f"{placed:%m-%d}" == "02-29" else rng.choice([1, 1, 10])))
+            mistyped[name] = [row._replace(order=row.order._replace(placed_at=placed))]
+    assert mistyped, "the sample should have a mistake that matters"
+    told, forecast = dict(letters(mistyped, today)), forecasts(mistyped, today, 1)
+    for name, [row] in mistyped.items():
+        warning = f"{CHECK_THE_YEAR}: {row.id}."
+        assert warning in told[name].splitlines() and warning in forecast[name], f"{name} isn't told of {row.id}"
+    assert run("compare", mistyped, today).endswith(f"{CHECK_THE_YEAR}: {counted(len(mistyped), 'order')}.\n")
+
+
 def check_forecasts(sellers, table, today):
     for days, pace in [(90, None), (rng.randint(1, 89), rng.choice([0, 7, 45, 1_000_000]))]:
         told = forecasts(sellers, today, days, pace)
@@ -506,6 +528,7 @@ def check_day(today, count):
     check_exempt_orders(sellers, table, today)
     check_faultless_orders(sellers, table, today)
     check_mistyped_years(sellers, today)
+    check_earlier_years(sellers, today)
 
     # A forecast scores every day afresh, so these take fewer sellers.
     names = list(sellers)
