@@ -28,6 +28,7 @@
 14. `--max-ids` changes no score, badge, number of good orders or pace.
 15. If I'm told that shipping my first N faults on time would have reached a badge, it would, and N − 1 wouldn't.
 16. If I ship by each "Ship by" day, and the other suppositions come true, my score is never below the forecast's.
+17. Both my letters name every order whose year needs checking.
 
 ## Other rules that a user would notice
 - An order is due by the end of the working day after work can begin. That's the day it's placed, if that's a working day and it's before 15:00, and otherwise the next working day. Working days are Monday to Friday, less national holidays and feasts.
@@ -43,7 +44,7 @@
 - The separator is whichever of comma, semicolon, tab and bar finds the columns in the header. `courier_failed` may also be true or false, y or n, t or f, on or off, or 1 or 0, in either case.
 - Spaces of any kind and line breaks around a cell are dropped, and an accented letter is the same whether it's written as one character or two. Otherwise sellers, and ids once their invisible characters are dropped, are told apart by their exact text, so "Işık" and "ışık" are two sellers. `--seller` is read in the same way.
 - An id that has only invisible characters is a blank id, and refuses the file, even if the rest of its row is blank.
-- Sellers are listed by score, best first, and then by the bytes of their names. Faults are listed costliest first, then newest first, and then by id. Exempt and passed-over orders, and a forecast's orders of one deadline, are listed by the bytes of their ids.
+- Sellers are listed by score, best first, and then by the bytes of their names. Faults are listed costliest first, then newest first, and then by id. Exempt and passed-over orders, those whose year needs checking, and a forecast's orders of one deadline, are listed by the bytes of their ids.
 - Fractions aren't reduced, so that both numbers can be traced to orders.
 - The good orders that earn a badge are placed and shipped on the day, whether or not it's a working day.
 - The number of good orders holds for that day alone, since orders age and fall due overnight.

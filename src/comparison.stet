@@ -47,6 +47,12 @@ fn summary(standings: [Standing], today: Date) -> Text {
     text += "Passed over: the shipping or cancelling of {orders}, dated after that day.\n"
   }
 
+  doubtful = standings.sum(each => each.doubtful_years.size)
+  if doubtful > 0 {
+    orders = doubtful.with_noun("order", "orders")
+    text += "Too old to count, but check the year it was placed: {orders}.\n"
+  }
+
   text
 }
 

@@ -127,6 +127,16 @@ pub fn passed_over(standing: Standing) -> Text {
   "Passed over, as it's dated after this day: the shipping or cancelling of {listed(ids, none)}.\n"
 }
 
+// Nor is this one.
+pub fn doubtful_years(standing: Standing) -> Text {
+  claim standing.doubtful_years.is_empty()
+    or result.ends_with(" {listed(standing.doubtful_years, none)}.\n")
+
+  ids = standing.doubtful_years
+  if ids.is_empty() { return "" }
+  "Too old to count, but check the year it was placed: {listed(ids, none)}.\n"
+}
+
 fn way_up(next: Goal?) -> Text {
   wanted = next else return "There's no higher badge.\n"
   orders = wanted.good_orders.with_noun("more good order", "more good orders")
@@ -135,12 +145,16 @@ fn way_up(next: Goal?) -> Text {
 
 pub fn report(standing: Standing, today: Date, max_ids: MaxIds?) -> Text {
   claim result.contains(passed_over(standing))
+  claim result.contains(doubtful_years(standing))
 
   next = goal.next_goal(standing.score)
   paragraphs = [
     headline(standing, today),
     points_table(standing),
-    held_back(standing, next) + exemptions(standing, max_ids) + passed_over(standing),
+    held_back(standing, next)
+      + exemptions(standing, max_ids)
+      + passed_over(standing)
+      + doubtful_years(standing),
     way_up(next),
   ]
 

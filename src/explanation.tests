@@ -1,7 +1,7 @@
 import ./helpers { classified, day, good_today }
 import ./old_system { OldRating }
 
-fn told(recent: List<ClassifiedOrder>, seller: Str = "a", passed_over: [Text] = []) -> Text {
+fn told(recent: List<ClassifiedOrder>, seller: Str = "a", to_check: [Text] = []) -> Text {
   old_rating = OldRating { percent: 0, badge: :no_badge }
   score = Score.of(recent)
   standing = Standing {
@@ -11,7 +11,8 @@ fn told(recent: List<ClassifiedOrder>, seller: Str = "a", passed_over: [Text] = 
     recent,
     too_old: 0,
     not_placed_yet: 2,
-    passed_over,
+    passed_over: to_check,
+    doubtful_years: to_check,
   }
 
   report(standing, day("2027-01-06"), none)

@@ -30,15 +30,17 @@ type Command =
   | forecast(orders: cli.File, LookAhead)  // tell each seller how their badge will change
 
 data Explain {
-  seller: Text?,     // explain only this seller's score
-  max_ids: MaxIds?,  // show at most N ids on a line, and count the rest ("Passed over" shows all)
+  seller: Text?,  // explain only this seller's score
+  // show at most N ids on a line, and count the rest ("Passed over" and "Too old" show all)
+  max_ids: MaxIds?,
 }
 
 data LookAhead {
-  seller: Text?,  // forecast only this seller's badge
+  seller: Text?,    // forecast only this seller's badge
   days: Days = 30,  // how far to look ahead
-  pace: Pace?,  // new good orders per 30 days (default: each seller's own, of the last 30 days)
-  max_ids: MaxIds?,  // show at most N ids on a line, and count the rest ("Passed over" shows all)
+  pace: Pace?,      // new good orders per 30 days (default: each seller's own, of the last 30 days)
+  // show at most N ids on a line, and count the rest ("Passed over" and "Too old" show all)
+  max_ids: MaxIds?,
 }
 
 type Pace = Int where 0 <= it <= 1_000_000

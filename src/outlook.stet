@@ -2,7 +2,7 @@
 import printf
 import time { Date }
 import unicode { Align }
-import ./explanation { MaxIds, listed, passed_over }
+import ./explanation { MaxIds, doubtful_years, listed, passed_over }
 import ./forecast { Days, Forecast }
 import ./standing { Standing }
 
@@ -72,12 +72,16 @@ pub fn report(
   max_ids: MaxIds?,
 ) -> Text {
   claim result.contains(passed_over(standing))
+  claim result.contains(doubtful_years(standing))
 
   forecast = Forecast.of(standing.recent, days, chosen_pace)
   paragraphs = [
     headline(standing.seller, forecast, today),
     day_table(forecast, today),
-    deadlines(standing, forecast, max_ids) + left_out(standing) + passed_over(standing),
+    deadlines(standing, forecast, max_ids)
+      + left_out(standing)
+      + passed_over(standing)
+      + doubtful_years(standing),
     keeping(forecast) + rising(forecast, date_of(days, today)),
   ]
 

@@ -12,7 +12,30 @@ pub data Standing {
   recent: List<ClassifiedOrder>,
   too_old: Size,
   not_placed_yet: Size,
-  passed_over: List<Text>,  // the ids of the recent orders that have an event after the day
+  passed_over: List<Text>,     // the ids of the recent orders that have an event after the day
+  doubtful_years: List<Text>,  // the ids of the orders whose year needs checking
+}
+
+spec fn is_recent_and_a_year_on(event: Date, order: Order, today: Date) -> Bool {
+  today.day_number() - 89 <= event.day_number() <= today.day_number()
+    and event.day_number() >= order.placed_at.date.day_number() + 365
+}
+
+// A recent shipping or cancelling, a year or more after the placing, suggests a slip in its year.
+fn has_doubtful_year(order: Order, today: Date) -> Bool {
+  claim result
+    == ((order.shipped_at is some(at) and is_recent_and_a_year_on(at.date, order, today))
+      or (order.cancellation is some(event)
+        and is_recent_and_a_year_on(event.at.date, order, today)))
+
+  // No order that counts is ever called too old.
+  claim if result { order.age_in_days(today) >= 90 }
+
+  [order.shipped_at, order.cancellation?.at].any(event => {
+    event is some(at)
+      and 0 <= time.days_between(at.date, today) < window_days
+      and time.days_between(order.placed_at.date, at.date) >= 365
+  })
 }
 
 // The orders of the last 90 days, in the order that they were given.
@@ -37,6 +60,8 @@ pub spec fn Standing.is_of(self, seller: Str, orders: [Order], today: Date) -> B
     and @too_old == orders.count(order => order.age_in_days(today) >= 90)
     and @recent.size + @too_old + @not_placed_yet == orders.size
     and @passed_over == given.filter(order => order.has_event_after(today)).map(order => order.id)
+    and @doubtful_years
+      == orders.filter(order => has_doubtful_year(order, today)).map(order => order.id)
 }
 
 // True if the outcomes, the deadlines and the old rating are what the old system said of these
@@ -89,6 +114,7 @@ pub fn Standing.of(seller: Str, orders: [Order], today: Date) -> Standing {
     too_old: orders.count(order => order.age_in_days(today) >= window_days),
     not_placed_yet: orders.count(order => order.age_in_days(today) < 0),
     passed_over,
+    doubtful_years: orders.filter(order => has_doubtful_year(order, today)).map(order => order.id),
   }
 }
 

@@ -38,3 +38,12 @@ grep -qxF 'Not held against you, as the courier failed: X0, X1 and 49,998 more.'
 
 "$PROGRAM" forecast orders.csv --today 2027-01-06 --max-ids 1000000 > out
 test "$(grep '^Ship by 2027-01-07: N0, N1, .*, N9999\.$' out | tr -cd N | wc -c)" -eq 50000
+
+# The ids of 50,000 orders whose year needs checking are never cut short.
+awk 'BEGIN {
+  print "order_id,seller,placed_at,shipped_at,cancelled_at,cancelled_by,courier_failed"
+  for (n = 0; n < 50000; n++) print "Y" n ",big,2026-01-04 10:00,2027-01-04 12:00,,,"
+}' > orders.csv
+
+"$PROGRAM" explain orders.csv --today 2027-01-06 --max-ids 2 > out
+test "$(grep '^Too old to count, .*: Y0, Y1, .*, Y9999\.$' out | tr -cd Y | wc -c)" -eq 50000

@@ -80,9 +80,16 @@ def unshipped_row(id, today):
     return Row(id, Order(placed), rng.random() < 0.3)
 
 
+def year_old_row(id, today):
+    """Its events are about 365 days after its placing, and on either side of the last 90 days or within them."""
+    row = random_row(id, 0.5, today + timedelta(rng.choice([0, 20, -20])))
+    return row._replace(order=row.order._replace(placed_at=row.order.placed_at - timedelta(rng.randint(362, 366))))
+
+
 def random_seller(today):
     fault_rate = rng.choice([0, 0.03, 0.1, 0.3, 1])
-    return [random_row(f"S-{n}", fault_rate, today) for n in range(rng.randint(1, rng.choice([10, 60, 400])))]
+    rows = [random_row(f"S-{n}", fault_rate, today) for n in range(rng.randint(1, rng.choice([10, 60, 400])))]
+    return rows + [year_old_row(f"Y-{n}", today) for n in range(rng.choice([0, 0, 1, 12]))]
 
 
 def age(row, today):
@@ -95,6 +102,10 @@ def event_days(row):
 
 def is_passed_over(row, today):
     return 0 <= age(row, today) <= 89 and any(day > today for day in event_days(row))
+
+
+def has_doubtful_year(row, today):
+    return any(0 <= (today - day).days <= 89 and (day - row.order.placed_at.date()).days >= 365 for day in event_days(row))
 
 
 def points(row, today):
@@ -180,6 +191,8 @@ def expected_letter(rows, today, max_ids=None):
         yield f"Not held against you, as the courier failed: {listed(exempt, max_ids)}."
     if passed_over := sorted(row.id for row in rows if is_passed_over(row, today)):
         yield f"Passed over, as it's dated after this day: the shipping or cancelling of {', '.join(passed_over)}."
+    if doubtful := sorted(row.id for row in rows if has_doubtful_year(row, today)):
+        yield f"{CHECK_THE_YEAR}: {', '.join(doubtful)}."
 
     if now == "gold":
         yield "There's no higher badge."
@@ -256,6 +269,8 @@ def expected_forecast(rows, today, days, pace, max_ids=None):
         yield f"Left out: {counted(later, 'order')} placed after this day."
     if passed_over := sorted(row.id for row in rows if is_passed_over(row, today)):
         yield f"Passed over, as it's dated after this day: the shipping or cancelling of {', '.join(passed_over)}."
+    if doubtful := sorted(row.id for row in rows if has_doubtful_year(row, today)):
+        yield f"{CHECK_THE_YEAR}: {', '.join(doubtful)}."
 
     now = badge(*aged[0])
     if now != "no badge":
@@ -319,10 +334,12 @@ def check_summary(sellers, table, today):
     changes = Counter(cells[5] for cells in table.values())
     later = sum(age(row, today) < 0 for rows in sellers.values() for row in rows)
     passed_over = sum(is_passed_over(row, today) for rows in sellers.values() for row in rows)
+    doubtful = sum(has_doubtful_year(row, today) for rows in sellers.values() for row in rows)
     assert run("compare", sellers, today).split("\n\n")[1].splitlines() == [
         f"Badges on {today}: {changes['up']} up, {changes['down']} down, {changes['same']} same.",
         f"Left out: {counted(later, 'order')} placed after that day.",
         f"Passed over: the shipping or cancelling of {counted(passed_over, 'order')}, dated after that day.",
+        f"{CHECK_THE_YEAR}: {counted(doubtful, 'order')}.",
     ]
 
 
