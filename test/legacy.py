@@ -27,6 +27,12 @@ def hijri_date(year, month, day):
     return date.fromordinal(date(622, 7, 19).toordinal() + days_before)
 
 
+def feasts_by_the_moon(year):
+    """Ramazan Bayramı begins on 1 Şevval, the 10th month, and Kurban Bayramı on 10 Zilhicce, the 12th."""
+    first_days = [hijri_date(hijri_year, *day) for hijri_year in range(1400, 1500) for day in [(10, 1), (12, 10)]]
+    return [day for day in first_days if day.year == year]
+
+
 class Calendar(unittest.TestCase):
     def test_every_day_of_the_known_years(self):
         self.assertEqual(sorted(FEASTS), list(plain_rules.KNOWN_YEARS))
@@ -35,11 +41,8 @@ class Calendar(unittest.TestCase):
 
     def test_the_feasts_follow_the_moon(self):
         """This needs no list of dates, so it also catches a wrong one that was copied into both."""
-        # Ramazan Bayramı begins on 1 Şevval, the 10th month, and Kurban Bayramı on 10 Zilhicce, the 12th.
-        by_the_moon = [hijri_date(year, *day) for year in range(1400, 1500) for day in [(10, 1), (12, 10)]]
         for year, listed in FEASTS.items():
-            expected = [day for day in by_the_moon if day.year == year]
-            for first_day, estimate in zip(listed, expected, strict=True):
+            for first_day, estimate in zip(listed, feasts_by_the_moon(year), strict=True):
                 self.assertLessEqual(abs((first_day - estimate).days), 1, first_day)
 
 
@@ -138,4 +141,5 @@ class Scores(unittest.TestCase):
             self.assertEqual(rate(orders, TODAY)[0], score)
 
 
-unittest.main()
+if __name__ == "__main__":
+    unittest.main()
