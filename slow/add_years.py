@@ -1,5 +1,5 @@
 #!/usr/bin/env python3
-"""Adds the next year to a copy of the project, by the steps in NOTES.md, and releases that copy.
+"""Adds years to a copy of the project, by the steps in NOTES.md, and releases it after each one.
 
 It takes minutes, so the gate doesn't run it. The feast days come from the arithmetical Islamic
 calendar, so they're only good for a test.
@@ -10,6 +10,7 @@ import subprocess
 import sys
 import tempfile
 from datetime import timedelta
+from itertools import count, takewhile
 from pathlib import Path
 
 PROJECT = Path(__file__).resolve().parent.parent
@@ -25,6 +26,11 @@ def insert_after(path, start, line):
     path.write_text(f"{before}{start}{line}\n{after}", encoding="utf-8")
 
 
+def fits(year):
+    """FEASTS holds one of each feast for a year."""
+    return len(feasts_by_the_moon(year)) == 2
+
+
 def add_year(project, year):
     ramazan, kurban = feasts_by_the_moon(year)
     first_days = ", ".join(f"date({year}, {day.month}, {day.day})" for day in (ramazan, kurban))
@@ -35,5 +41,7 @@ def add_year(project, year):
 
 with tempfile.TemporaryDirectory() as folder:
     project = shutil.copytree(PROJECT, Path(folder, "project"), ignore=shutil.ignore_patterns(".git", "out", "tmp"))
-    add_year(project, KNOWN_YEARS[-1] + 1)
-    subprocess.run(["stet", "release"], cwd=project, check=True)
+    for year in [KNOWN_YEARS[0] - 1, *takewhile(fits, count(KNOWN_YEARS[-1] + 1))]:
+        print(f"adding {year}", flush=True)
+        add_year(project, year)
+        subprocess.run(["stet", "release", "--scripts"], cwd=project, check=True)
