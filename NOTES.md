@@ -7,7 +7,7 @@
 - **The weights, the caution and the bars stand.**
 - **Any courier failure excuses any fault,** a cancellation before shipping too. A prompt order keeps its credit.
 - **The feast dates stand,** though they're unchecked. Eves, and days that the government adds, count as working days.
-- **A badge is still promised at the calendar's end,** and a run that needs an unknown year is refused. A new order needs one from 15:00 on 30 December 2030, and on any day outside 2024 to 2030.
+- **A badge is still promised at the calendar's end,** and a run that needs an unknown year is refused. A new order needs one from 15:00 on the last working day but one of the last year in `FEASTS`, and on any day outside its years.
 - **Names that differ by capitals, inner spaces or invisible characters remain different sellers.** `seller` may hold an id instead.
 - **A forecast that would end after 9999-12-31 is refused,** as a wrong `--days`.
 
@@ -33,7 +33,7 @@
 ## Other rules that a user would notice
 - An order is due by the end of the working day after work can begin. That's the day it's placed, if that's a working day and it's before 15:00, and otherwise the next working day. Working days are Monday to Friday, less national holidays and feasts.
 - An unshipped order is late as soon as its last day has passed, even if the buyer then cancels it. One that the buyer cancels after shipping is judged by its shipping. A seller's cancellation counts even after shipping.
-- If a recent order's deadline falls in a year whose feast days aren't in legacy/seller_rating.py, the run is refused. Add the year to `FEASTS`, and its days to test/plain_rules.py. `FEASTS` holds one of each feast for a year, which won't do for 2033, with its two Ramazan Bayramı.
+- If a recent order's deadline falls in a year whose feast days aren't in legacy/seller_rating.py, the run is refused. Add the year to `FEASTS`, and its days to test/plain_rules.py, leaving no gap between the years. Nothing else has to change. `FEASTS` holds one of each feast for a year, which won't do for 2033, with its two Ramazan Bayramı.
 - An order's age counts calendar days from the day it was placed.
 - An order is reported as passed over once, even if both of its events are after the day, and even if it's exempt or its points wouldn't change.
 - Orders placed after the day are left out, and every command says how many. A courier's failure has no date, so it always applies.

@@ -2,7 +2,7 @@
 import csv
 import unicode
 import server/scenarios { CommandResult, run_command, start_command, write_file }
-import ./helpers { day, header }
+import ./helpers { day, header, last_known_year, unknown_year }
 
 const example: Str = embed "../examples/orders.csv"
 
@@ -394,10 +394,12 @@ test "without --today, the clock gives the day" with scenarios {
 test "each refusal has its exit code, and prints no scores" with scenarios {
   with_tool(() => {
     write_file("bad.csv", header + "1,,2027-01-04 10:00,,,,\n")
-    write_file("late.csv", header + "1,a,2031-01-06 10:00,,,,\n")
+    write_file("late.csv", header + "1,a,{unknown_year}-01-06 10:00,,,,\n")
     expect run_command("compare bad.csv") == refusal(1, "seller: can't be blank, on line 2")
-    expect run_command("compare late.csv --today 2031-01-06")
-      == refusal(1, "the old system doesn't have the feast days of 2031, so it can't classify")
+    expect run_command("compare late.csv --today {unknown_year}-01-06") == refusal(
+      1,
+      "the old system doesn't have the feast days of {unknown_year}, so it can't classify",
+    )
     expect run_command("explain orders.csv --seller Ege")
       == refusal(1, "the file has no seller named Ege")
     expect run_command("compare x") == refusal(2, `"x": no such file or folder`)
@@ -585,6 +587,15 @@ test "one seller's forecast, for the fewest days at the highest pace" with scena
 }
 
 test "a forecast runs into a year whose feast days aren't known" with scenarios {
+  with_tool(() => {
+    today = "{last_known_year}-12-27"
+    write_file("rows.csv", header + "N1,Zeki,{today} 10:00,,,,\n")
+    expect run_command("forecast rows.csv --today {today} --days 10 --pace 0").stdout
+      .contains("\n{unknown_year}-01-06     3/9  33.3%  no badge\n")
+  })
+}
+
+test "a forecast runs on over a year's end" with scenarios {
   expected = """
     == Zeki, forecast on 2030-12-27 ==
     At 7 good orders per 30 days, with no new faults:
@@ -635,8 +646,13 @@ test "forecast chooses and orders the sellers as explain does" with scenarios {
 test "forecast fails as explain does" with scenarios {
   with_tool(() => {
     write_file("bad.csv", header + "1,,2027-01-04 10:00,,,,\n")
-    write_file("late.csv", header + "1,a,2031-01-06 10:00,,,,\n")
-    for arguments in ["bad.csv", "late.csv --today 2031-01-06", "orders.csv --seller Ege", "x"] {
+    write_file("late.csv", header + "1,a,{unknown_year}-01-06 10:00,,,,\n")
+    for arguments in [
+      "bad.csv",
+      "late.csv --today {unknown_year}-01-06",
+      "orders.csv --seller Ege",
+      "x",
+    ] {
       refused = run_command("explain {arguments}")
       expect refused.exit_code != 0 and run_command("forecast {arguments}") == refused
     }

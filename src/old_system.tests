@@ -1,5 +1,5 @@
 // These call the real Python module. test/legacy.py has more cases of its own rules.
-import ./helpers { day, header }
+import ./helpers { day, header, last_known_year, unknown_year }
 import ./orders
 
 fn orders_of(rows: Str) -> List<Order> { orders.read_by_seller(header + rows)["a"] }
@@ -45,7 +45,8 @@ test "the old rating comes back, with or without a badge" {
 }
 
 test "a deadline isn't guessed in a year whose feast days are unknown" {
-  given = orders_of("1,a,2030-12-31 10:00,,,,")
-  expect OldSystem.classify(given, day("2030-12-31")) fails UnknownYear { year: 2031 }
-  expect OldSystem.rate(given, day("2030-12-31")) fails UnknownYear { year: 2031 }
+  today = day("{last_known_year}-12-31")
+  given = orders_of("1,a,{today} 10:00,,,,")
+  expect OldSystem.classify(given, today) fails UnknownYear { year: unknown_year }
+  expect OldSystem.rate(given, today) fails UnknownYear { year: unknown_year }
 }

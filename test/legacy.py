@@ -71,7 +71,12 @@ class Deadlines(unittest.TestCase):
                 self.assertEqual(ship_by(at(placed)), date.fromisoformat(due))
 
     def test_a_year_without_feast_days_is_refused(self):
-        for placed, year in [("2023-12-31 23:00", 2023), ("2030-12-31 09:00", 2031), ("9999-12-31 23:00", 9999)]:
+        first, last = plain_rules.KNOWN_YEARS[0], plain_rules.KNOWN_YEARS[-1]
+        for placed, year in [
+            (f"{first - 1}-12-31 23:00", first - 1),
+            (f"{last}-12-31 09:00", last + 1),
+            ("9999-12-31 23:00", 9999),
+        ]:
             with self.assertRaises(UnknownYear) as caught:
                 ship_by(at(placed))
             self.assertEqual(caught.exception.year, year)
