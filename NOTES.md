@@ -1,7 +1,7 @@
 # Notes
 
-## Open question
-- **Should `--max-ids` shorten the "Passed over" line too?** Its ticket asks that of each line that lists ids, but rule 9 says that a letter names every such order, and the ticket doesn't mention that rule. A mistyped date that's cut from the line could cost a seller points, with nothing to say which order to check. So for now that line stays whole, however long it is. To shorten it, rule 9 has to change.
+## Open questions
+None.
 
 ## The owner's answers
 - **The weights, the caution and the bars stand.**
@@ -10,6 +10,7 @@
 - **A badge is still promised at the calendar's end,** and a run that needs an unknown year is refused. A new order needs one from 15:00 on the last working day but one of the last year in `FEASTS`, and on any day outside its years.
 - **Names that differ by capitals, inner spaces or invisible characters remain different sellers.** `seller` may hold an id instead.
 - **A forecast that would end after 9999-12-31 is refused,** as a wrong `--days`.
+- **Rule 9 stands,** so `--max-ids` never shortens the "Passed over" line.
 
 ## What must always hold
 1. Adding a faultless order never lowers my score.
