@@ -45,7 +45,7 @@ pub fn least_to_earn(points: Int, day: Day) -> Int {
   var low = 0, high = 30 * max(points, 0)
   while low < high {
     invariant 0 <= low <= high and worth(day, high) >= points
-    invariant low == 0 or worth(day, low - 1) < points
+    invariant low == 0 or worth(day, low - 1) < points  // No lower pace will do.
 
     middle = low + (high - low) / 2
     if new_points(day, middle) >= points { high = middle } else { low = middle + 1 }

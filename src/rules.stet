@@ -239,6 +239,35 @@ proof fn new_orders_earn_their_worth(
 
 // The later file has today's recent orders as `settled`, any that were too old already, and the new
 // ones. `outcome_of` stands for the old system on the later day.
+proof fn the_later_score_adds_up(
+  after: Standing,
+  settled: [Order],
+  expired: [Order],
+  added: [Order],
+  longer: [Order],
+  today: Date,
+  later: Date,
+  outcome_of: fn(Order) -> Outcome,
+  day: Day,
+  pace: Int,
+) {
+  require later.day_number() == today.day_number() + day, pace >= 0
+  require is_permutation(longer, settled + expired + added),
+    is_scored(after, longer, later, outcome_of)
+  require every order in expired { order.age_in_days(today) >= 90 }
+  require came_at_pace(added, today, day, pace, outcome_of)
+
+  claim after.score.earned
+    == settled.sum(order => earns(order, outcome_of(order), later)) + worth(day, pace)
+  claim after.score.lost == settled.sum(order => loses(order, outcome_of(order), later))
+
+  the_score_adds_up_the_given_orders(after, longer, later, outcome_of)
+  new_orders_earn_their_worth(added, today, later, day, pace, outcome_of)
+  prove expired.sum(order => earns(order, outcome_of(order), later)) == 0
+  prove expired.sum(order => loses(order, outcome_of(order), later)) == 0
+}
+
+// The later file is as above, and each order that wasn't due yet is shipped on its last day.
 pub proof fn the_forecast_comes_true(
   before: Standing,
   after: Standing,
@@ -277,8 +306,9 @@ pub proof fn the_forecast_comes_true(
 
   claim after.score == told.scores[day]
 
-  the_score_adds_up_the_given_orders(after, longer, later, outcome_of)
-  new_orders_earn_their_worth(added, today, later, day, told.pace, outcome_of)
+  the_later_score_adds_up(
+    after, settled, expired, added, longer, today, later, outcome_of, day, told.pace,
+  )
   prove every at, order in before.recent {
     earns(settled[at], outcome_of(settled[at]), later) == earns_on(order, day)
       and loses(settled[at], outcome_of(settled[at]), later) == loses_on(order, day)
@@ -288,8 +318,6 @@ pub proof fn the_forecast_comes_true(
     == before.recent.sum(order => earns_on(order, day))
   prove settled.sum(order => loses(order, outcome_of(order), later))
     == before.recent.sum(order => loses_on(order, day))
-  prove expired.sum(order => earns(order, outcome_of(order), later)) == 0
-  prove expired.sum(order => loses(order, outcome_of(order), later)) == 0
 }
 
 // Here each order that wasn't due yet is shipped on any day up to the one that the letter gives, so
@@ -333,8 +361,9 @@ pub proof fn shipping_by_the_deadlines_keeps_up_with_the_forecast(
   claim is_no_worse(after.score, told.scores[day])
   claim after.score.badge().percent >= told.scores[day].badge().percent
 
-  the_score_adds_up_the_given_orders(after, longer, later, outcome_of)
-  new_orders_earn_their_worth(added, today, later, day, told.pace, outcome_of)
+  the_later_score_adds_up(
+    after, settled, expired, added, longer, today, later, outcome_of, day, told.pace,
+  )
   prove every at, order in before.recent {
     earns(settled[at], outcome_of(settled[at]), later) >= earns_on(order, day)
       and loses(settled[at], outcome_of(settled[at]), later) == loses_on(order, day)
@@ -344,7 +373,5 @@ pub proof fn shipping_by_the_deadlines_keeps_up_with_the_forecast(
     >= before.recent.sum(order => earns_on(order, day))
   prove settled.sum(order => loses(order, outcome_of(order), later))
     == before.recent.sum(order => loses_on(order, day))
-  prove expired.sum(order => earns(order, outcome_of(order), later)) == 0
-  prove expired.sum(order => loses(order, outcome_of(order), later)) == 0
   prove after.score.earned >= told.scores[day].earned and after.score.lost == told.scores[day].lost
 }
