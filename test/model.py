@@ -105,7 +105,8 @@ def is_passed_over(row, today):
 
 
 def has_doubtful_year(row, today):
-    return any(0 <= (today - day).days <= 89 and (day - row.order.placed_at.date()).days >= 365 for day in event_days(row))
+    placed = row.order.placed_at.date()
+    return any(0 <= (today - day).days <= 89 and (day - placed).days >= 365 for day in event_days(row))
 
 
 def points(row, today):
@@ -368,7 +369,9 @@ def check_the_promise(sellers, table, today):
 
 def with_first_faults_shipped(rows, letter, count):
     ids = re.findall(r"^(S-\d+)  ", letter, flags=re.M)[:count]
-    return [row._replace(order=Order(row.order.placed_at, row.order.placed_at)) if row.id in ids else row for row in rows]
+    return [
+        row._replace(order=Order(row.order.placed_at, row.order.placed_at)) if row.id in ids else row for row in rows
+    ]
 
 
 def check_what_stood_in_the_way(sellers, table, today):
