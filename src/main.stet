@@ -6,11 +6,12 @@ import io
 import system
 import time { Date }
 import ./comparison
-import ./explanation { MaxIds }
+import ./explain_letter
 import ./forecast { Days }
+import ./forecast_letter
+import ./letters { MaxIds }
 import ./old_system { UnknownYear }
 import ./orders { Order }
-import ./outlook
 import ./sheet { BadFile }
 import ./standing { Standing }
 
@@ -99,17 +100,17 @@ fn chosen(sellers: Map<Text, List<Order>>, only: Text?, today: Date) -> List<Sta
 fn explain(sellers: Map<Text, List<Order>>, only: Text?, today: Date, max_ids: MaxIds?) -> Text {
   // Each seller who is asked for gets one letter.
   claim if succeeds {
-    explanation.report.calls.size == if only is none { sellers.size } else { 1 }
+    explain_letter.report.calls.size == if only is none { sellers.size } else { 1 }
   }
 
   claim if succeeds {
     every seller, _ in sellers {
       (only is some(name) and name != seller)
-        or any explanation.report(told, _, _) returned _ { told.seller == seller }
+        or any explain_letter.report(told, _, _) returned _ { told.seller == seller }
     }
   }
 
-  chosen(sellers, only, today).map(each => explanation.report(each, today, max_ids)).join("\n")
+  chosen(sellers, only, today).map(each => explain_letter.report(each, today, max_ids)).join("\n")
 }
 
 fn look_ahead(
@@ -122,18 +123,18 @@ fn look_ahead(
 ) -> Text {
   // Each seller who is asked for gets one letter.
   claim if succeeds {
-    outlook.report.calls.size == if only is none { sellers.size } else { 1 }
+    forecast_letter.report.calls.size == if only is none { sellers.size } else { 1 }
   }
 
   claim if succeeds {
     every seller, _ in sellers {
       (only is some(name) and name != seller)
-        or any outlook.report(told, _, _, _, _) returned _ { told.seller == seller }
+        or any forecast_letter.report(told, _, _, _, _) returned _ { told.seller == seller }
     }
   }
 
   chosen(sellers, only, today)
-    .map(each => outlook.report(each, today, days, pace, max_ids))
+    .map(each => forecast_letter.report(each, today, days, pace, max_ids))
     .join("\n")
 }
 
@@ -165,8 +166,8 @@ spec fn is_from_the_file(shown: Standing, today: Date) -> Bool {
 }
 
 // Whatever a command shows of a seller is made from that seller's orders in the file.
-claim before explanation.report(shown, today, _) { is_from_the_file(shown, today) }
-claim before outlook.report(shown, today, _, _, _) { is_from_the_file(shown, today) }
+claim before explain_letter.report(shown, today, _) { is_from_the_file(shown, today) }
+claim before forecast_letter.report(shown, today, _, _, _) { is_from_the_file(shown, today) }
 
 claim before comparison.report(all_shown, today) {
   (any read_sellers(_) returned sellers { standing.covers(all_shown, sellers, today) })

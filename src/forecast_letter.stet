@@ -1,9 +1,9 @@
-// The letter that gives one seller their forecast.
+// The letter that forecast prints. Its numbers are worked out in forecast.stet.
 import printf
 import time { Date }
 import unicode { Align }
-import ./explanation { MaxIds, doubtful_years, listed, passed_over }
 import ./forecast { Days, Forecast }
+import ./letters { MaxIds, date_warnings, listed }
 import ./standing { Standing }
 
 fn date_of(day: Int, today: Date) -> Date {
@@ -71,17 +71,13 @@ pub fn report(
   chosen_pace: Size?,
   max_ids: MaxIds?,
 ) -> Text {
-  claim result.contains(passed_over(standing))
-  claim result.contains(doubtful_years(standing))
+  claim result.contains(date_warnings(standing))
 
   forecast = Forecast.of(standing.recent, days, chosen_pace)
   paragraphs = [
     headline(standing.seller, forecast, today),
     day_table(forecast, today),
-    deadlines(standing, forecast, max_ids)
-      + left_out(standing)
-      + passed_over(standing)
-      + doubtful_years(standing),
+    deadlines(standing, forecast, max_ids) + left_out(standing) + date_warnings(standing),
     keeping(forecast) + rising(forecast, date_of(days, today)),
   ]
 

@@ -47,7 +47,3 @@ test "a name or an id can't forge a line, or control the terminal" {
     told([late, ClassifiedOrder { ..late, courier_failed: true }], "a\nforged\u{1b}", [late.id])
   expect not text.contains("\nforged") and not text.contains("\u{1b}")
 }
-
-test "a shortened list can't control the terminal either" {
-  expect listed(["b", "a\u{1b}"], 1) == "a\u{fffd} and 1 more"
-}

@@ -1,16 +1,14 @@
-// What one seller is told: where the score comes from, what held it back, and the way up.
+// The letter that explain prints: where a score comes from, what held it back, and the way up.
 import printf
 import time { Date }
 import unicode { Align }
 import ./badges { Badge }
 import ./faults
 import ./goal { Goal }
+import ./letters { MaxIds, date_warnings, listed }
 import ./points { ClassifiedOrder, Verdict, window_days }
 import ./score { Score, caution }
 import ./standing { Standing }
-
-// How many ids one line of a letter may show.
-pub type MaxIds = Int where 1 <= it <= 1_000_000
 
 fn headline(standing: Standing, today: Date) -> Text {
   score = standing.score
@@ -82,59 +80,10 @@ fn held_back(standing: Standing, next: Goal?) -> Text {
   text
 }
 
-// Returns the ids that a line shows, and the number that are left.
-fn first_ids(ids: [Text], max_ids: MaxIds?) -> (List<Text>, Int) {
-  claim result.0.size == if max_ids is some(most) { min(most, ids.size) } else { ids.size }
-  claim result.0 == ids.sorted()[..result.0.size]
-
-  // No order is lost or made up, and a line that has any shows at least one.
-  claim result.0.size + result.1 == ids.size
-  claim result.0.is_empty() == ids.is_empty()
-
-  var shown = ids.sorted()
-  if max_ids is some(most) { shown.truncate(most) }
-  left = ids.size - shown.size
-  (shown, left)
-}
-
-pub fn listed(ids: [Text], max_ids: MaxIds?) -> Text {
-  claim if max_ids is some(most) and ids.size > most {
-    result
-      == printf.replace_control_chars(ids.sorted()[..most].join(", "))
-        + " and {(ids.size - most).with_commas()} more"
-  } else {
-    result == printf.replace_control_chars(ids.sorted().join(", "))
-  }
-
-  (shown, left) = first_ids(ids, max_ids)
-  text = printf.replace_control_chars(shown.join(", "))
-  if left == 0 { text } else { "{text} and {left.with_commas()} more" }
-}
-
 fn exemptions(standing: Standing, max_ids: MaxIds?) -> Text {
   ids = standing.recent.filter(order => order.verdict() is :exempt).map(order => order.id)
   if ids.is_empty() { return "" }
   "Not held against you, as the courier failed: {listed(ids, max_ids)}.\n"
-}
-
-// This line is never shortened, since a seller has to be told of each date that may be mistyped.
-pub fn passed_over(standing: Standing) -> Text {
-  claim standing.passed_over.is_empty()
-    or result.ends_with(" {listed(standing.passed_over, none)}.\n")
-
-  ids = standing.passed_over
-  if ids.is_empty() { return "" }
-  "Passed over, as it's dated after this day: the shipping or cancelling of {listed(ids, none)}.\n"
-}
-
-// Nor is this one.
-pub fn doubtful_years(standing: Standing) -> Text {
-  claim standing.doubtful_years.is_empty()
-    or result.ends_with(" {listed(standing.doubtful_years, none)}.\n")
-
-  ids = standing.doubtful_years
-  if ids.is_empty() { return "" }
-  "Too old to count, but check the year it was placed: {listed(ids, none)}.\n"
 }
 
 fn way_up(next: Goal?) -> Text {
@@ -144,17 +93,13 @@ fn way_up(next: Goal?) -> Text {
 }
 
 pub fn report(standing: Standing, today: Date, max_ids: MaxIds?) -> Text {
-  claim result.contains(passed_over(standing))
-  claim result.contains(doubtful_years(standing))
+  claim result.contains(date_warnings(standing))
 
   next = goal.next_goal(standing.score)
   paragraphs = [
     headline(standing, today),
     points_table(standing),
-    held_back(standing, next)
-      + exemptions(standing, max_ids)
-      + passed_over(standing)
-      + doubtful_years(standing),
+    held_back(standing, next) + exemptions(standing, max_ids) + date_warnings(standing),
     way_up(next),
   ]
 
