@@ -1,4 +1,5 @@
 // The letter that explain prints: where a score comes from, what held it back, and the way up.
+import cli
 import printf
 import time { Date }
 import unicode { Align }
@@ -9,6 +10,14 @@ import ./letters { MaxIds, date_warnings, listed }
 import ./points { ClassifiedOrder, Verdict, window_days }
 import ./score { Score, caution }
 import ./standing { Standing }
+
+pub data ExplainOptions {
+  seller: Text?,  // explain only this seller's score
+  // show at most N ids on a line, and count the rest ("Passed over" and "Too old" show all)
+  max_ids: MaxIds?,
+}
+
+pub ExplainOptions is cli.Cli { seller as "--seller NAME", max_ids as "--max-ids N" }
 
 fn headline(standing: Standing, today: Date) -> Text {
   score = standing.score
@@ -92,14 +101,14 @@ fn way_up(next: Goal?) -> Text {
   "{orders} today would earn {wanted.badge.title}, which takes {wanted.badge.percent}%.\n"
 }
 
-pub fn report(standing: Standing, today: Date, max_ids: MaxIds?) -> Text {
+pub fn report(standing: Standing, today: Date, options: ExplainOptions) -> Text {
   claim result.contains(date_warnings(standing))
 
   next = goal.next_goal(standing.score)
   paragraphs = [
     headline(standing, today),
     points_table(standing),
-    held_back(standing, next) + exemptions(standing, max_ids) + date_warnings(standing),
+    held_back(standing, next) + exemptions(standing, options.max_ids) + date_warnings(standing),
     way_up(next),
   ]
 

@@ -15,7 +15,7 @@ fn told(recent: List<ClassifiedOrder>, seller: Str = "a", to_check: [Text] = [])
     doubtful_years: to_check,
   }
 
-  report(standing, day("2027-01-06"), none)
+  report(standing, day("2027-01-06"), ExplainOptions { seller: none, max_ids: none })
 }
 
 test "a faultless seller is only short of orders" {

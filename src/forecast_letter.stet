@@ -1,10 +1,25 @@
 // The letter that forecast prints. Its numbers are worked out in forecast.stet.
+import cli
 import printf
 import time { Date }
 import unicode { Align }
 import ./forecast { Days, Forecast }
 import ./letters { MaxIds, date_warnings, listed }
 import ./standing { Standing }
+
+pub data ForecastOptions {
+  seller: Text?,    // forecast only this seller's badge
+  days: Days = 30,  // how far to look ahead
+  pace: Pace?,      // new good orders per 30 days (default: each seller's own, of the last 30 days)
+  // show at most N ids on a line, and count the rest ("Passed over" and "Too old" show all)
+  max_ids: MaxIds?,
+}
+
+pub type Pace = Int where 0 <= it <= 1_000_000
+
+pub ForecastOptions is cli.Cli {
+  seller as "--seller NAME", days as "--days N", pace as "--pace N", max_ids as "--max-ids N"
+}
 
 fn date_of(day: Int, today: Date) -> Date {
   today.plus_days(day) else panic("main refuses a forecast that outruns the calendar")
@@ -64,21 +79,15 @@ fn rising(forecast: Forecast, last_day: Date) -> Text {
   "Having {target.badge.title} on {last_day} takes {pace_text(target.pace)}.\n"
 }
 
-pub fn report(
-  standing: Standing,
-  today: Date,
-  days: Days,
-  chosen_pace: Size?,
-  max_ids: MaxIds?,
-) -> Text {
+pub fn report(standing: Standing, today: Date, options: ForecastOptions) -> Text {
   claim result.contains(date_warnings(standing))
 
-  forecast = Forecast.of(standing.recent, days, chosen_pace)
+  forecast = Forecast.of(standing.recent, options.days, options.pace)
   paragraphs = [
     headline(standing.seller, forecast, today),
     day_table(forecast, today),
-    deadlines(standing, forecast, max_ids) + left_out(standing) + date_warnings(standing),
-    keeping(forecast) + rising(forecast, date_of(days, today)),
+    deadlines(standing, forecast, options.max_ids) + left_out(standing) + date_warnings(standing),
+    keeping(forecast) + rising(forecast, date_of(options.days, today)),
   ]
 
   paragraphs.filter(paragraph => not paragraph.is_empty()).join("\n")

@@ -6,10 +6,8 @@ import io
 import system
 import time { Date }
 import ./comparison
-import ./explain_letter
-import ./forecast { Days }
-import ./forecast_letter
-import ./letters { MaxIds }
+import ./explain_letter { ExplainOptions }
+import ./forecast_letter { ForecastOptions }
 import ./old_system { UnknownYear }
 import ./orders { Order }
 import ./sheet { BadFile }
@@ -26,32 +24,17 @@ data Options {
 type Today = Date where it.year >= 1, "can't be in the year 0"
 
 type Command =
-  | compare(orders: cli.File)              // list each seller's old and new badge
-  | explain(orders: cli.File, Explain)     // tell each seller what held them back, and the way up
-  | forecast(orders: cli.File, LookAhead)  // tell each seller how their badge will change
-
-data Explain {
-  seller: Text?,  // explain only this seller's score
-  // show at most N ids on a line, and count the rest ("Passed over" and "Too old" show all)
-  max_ids: MaxIds?,
-}
-
-data LookAhead {
-  seller: Text?,    // forecast only this seller's badge
-  days: Days = 30,  // how far to look ahead
-  pace: Pace?,      // new good orders per 30 days (default: each seller's own, of the last 30 days)
-  // show at most N ids on a line, and count the rest ("Passed over" and "Too old" show all)
-  max_ids: MaxIds?,
-}
-
-type Pace = Int where 0 <= it <= 1_000_000
+  // list each seller's old and new badge
+  | compare(orders: cli.File)
+  // tell each seller what held them back, and the way up
+  | explain(orders: cli.File, ExplainOptions)
+  // tell each seller how their badge will change
+  | forecast(orders: cli.File, ForecastOptions)
 
 Options is cli.Cli { today as "--today DATE", command as "COMMAND" }
-Explain is cli.Cli { seller as "--seller NAME", max_ids as "--max-ids N" }
 
-LookAhead is cli.Cli {
-  seller as "--seller NAME", days as "--days N", pace as "--pace N", max_ids as "--max-ids N"
-}
+// Which letter to write, and how.
+type LetterKind = explain(ExplainOptions) | forecast(ForecastOptions)
 
 type UnknownSeller { name: Text }
 type PastTheCalendar {}
@@ -97,58 +80,50 @@ fn chosen(sellers: Map<Text, List<Order>>, only: Text?, today: Date) -> List<Sta
   standing.ranking(sellers, today)
 }
 
-fn explain(sellers: Map<Text, List<Order>>, only: Text?, today: Date, max_ids: MaxIds?) -> Text {
-  // Each seller who is asked for gets one letter.
-  claim if succeeds {
-    explain_letter.report.calls.size == if only is none { sellers.size } else { 1 }
+fn letter(kind: LetterKind, told: Standing, today: Date) -> Text {
+  // It's one letter of that kind, to that seller.
+  claim explain_letter.report.calls.size + forecast_letter.report.calls.size == 1
+  claim match kind {
+    :explain(_) => any explain_letter.report(shown, _, _) returned _ { shown == told }
+    :forecast(_) => any forecast_letter.report(shown, _, _) returned _ { shown == told }
   }
 
-  claim if succeeds {
-    every seller, _ in sellers {
-      (only is some(name) and name != seller)
-        or any explain_letter.report(told, _, _) returned _ { told.seller == seller }
-    }
+  match kind {
+    :explain(options) => explain_letter.report(told, today, options)
+    :forecast(options) => forecast_letter.report(told, today, options)
   }
-
-  chosen(sellers, only, today).map(each => explain_letter.report(each, today, max_ids)).join("\n")
 }
 
-fn look_ahead(
+// `asked_for` is --seller, as it was written.
+fn letters(
+  kind: LetterKind,
   sellers: Map<Text, List<Order>>,
-  only: Text?,
+  asked_for: Text?,
   today: Date,
-  days: Days,
-  pace: Pace?,
-  max_ids: MaxIds?,
 ) -> Text {
   // Each seller who is asked for gets one letter.
   claim if succeeds {
-    forecast_letter.report.calls.size == if only is none { sellers.size } else { 1 }
+    letter.calls.size == if asked_for is none { sellers.size } else { 1 }
   }
 
   claim if succeeds {
     every seller, _ in sellers {
-      (only is some(name) and name != seller)
-        or any forecast_letter.report(told, _, _, _, _) returned _ { told.seller == seller }
+      (asked_for is some(name) and orders.plain_name(name) != seller)
+        or any letter(written, told, _) returned _ { written == kind and told.seller == seller }
     }
   }
 
-  chosen(sellers, only, today)
-    .map(each => forecast_letter.report(each, today, days, pace, max_ids))
-    .join("\n")
+  only = asked_for.map(name => orders.plain_name(name))
+  chosen(sellers, only, today).map(each => letter(kind, each, today)).join("\n")
 }
 
 fn report(command: Command, today: Date) -> Text {
   match command {
     :compare(file) => comparison.report(standing.ranking(read_sellers(file), today), today)
-    :explain(file, choice) => {
-      only = choice.seller.map(name => orders.plain_name(name))
-      explain(read_sellers(file), only, today, choice.max_ids)
-    }
-    :forecast(file, choice) => {
-      if today.plus_days(choice.days) is none { fail PastTheCalendar {} }
-      only = choice.seller.map(name => orders.plain_name(name))
-      look_ahead(read_sellers(file), only, today, choice.days, choice.pace, choice.max_ids)
+    :explain(file, options) => letters(:explain(options), read_sellers(file), options.seller, today)
+    :forecast(file, options) => {
+      if today.plus_days(options.days) is none { fail PastTheCalendar {} }
+      letters(:forecast(options), read_sellers(file), options.seller, today)
     }
   }
 }
@@ -167,7 +142,7 @@ spec fn is_from_the_file(shown: Standing, today: Date) -> Bool {
 
 // Whatever a command shows of a seller is made from that seller's orders in the file.
 claim before explain_letter.report(shown, today, _) { is_from_the_file(shown, today) }
-claim before forecast_letter.report(shown, today, _, _, _) { is_from_the_file(shown, today) }
+claim before forecast_letter.report(shown, today, _) { is_from_the_file(shown, today) }
 
 claim before comparison.report(all_shown, today) {
   (any read_sellers(_) returned sellers { standing.covers(all_shown, sellers, today) })
