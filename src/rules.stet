@@ -164,6 +164,8 @@ pub proof fn blaming_the_courier_never_hurts(
   prove after.score.lost <= before.score.lost
 }
 
+// A promised order is one that's placed and shipped today. Any other of today's that the old system
+// finds on time will do too, such as one that the buyer cancelled after shipping.
 pub proof fn the_promised_orders_earn_the_badge(
   before: Standing,
   after: Standing,
@@ -177,7 +179,10 @@ pub proof fn the_promised_orders_earn_the_badge(
   require is_permutation(longer, given + added)
   require is_scored(before, given, today, outcome_of), is_scored(after, longer, today, outcome_of)
   require goal.next_goal(before.score) == promise
-  require every order in added { order.is_placed_and_shipped_on(today) }
+  require every order in added {
+    order.is_placed_and_shipped_on(today)
+      or (order.age_in_days(today) == 0 and outcome_of(order) is :on_time)
+  }
 
   claim if added.size == promise.good_orders { after.score.badge() == promise.badge }
   claim if added.size < promise.good_orders { after.score.badge() == before.score.badge() }

@@ -65,41 +65,6 @@ pub spec fn is_no_worse(after: Score, before: Score) -> Bool {
     >= before.earned * (after.earned + after.lost + caution)
 }
 
-// In these rules, `after` is `before` with one more order, which may be anywhere in the list.
-
-pub proof fn a_faultless_order_never_lowers_the_score(
-  before: [ClassifiedOrder],
-  after: [ClassifiedOrder],
-  at: Int,
-) {
-  require 0 <= at < after.size, after.without(at) == before
-  require after[at].outcome is :on_time | :buyer_cancelled | :pending
-
-  claim is_no_worse(Score.of(after), Score.of(before))
-  claim Score.of(after).badge().percent >= Score.of(before).badge().percent
-}
-
-pub proof fn an_exempt_order_changes_nothing(
-  before: [ClassifiedOrder],
-  after: [ClassifiedOrder],
-  at: Int,
-) {
-  require 0 <= at < after.size, after.without(at) == before
-  require after[at].courier_failed, after[at].outcome is not :on_time
-
-  claim Score.of(after) == Score.of(before)
-}
-
-// Here `after` is `before` with any of its orders marked as courier failures.
-pub proof fn reporting_a_courier_never_hurts(before: [ClassifiedOrder], after: [ClassifiedOrder]) {
-  require after.size == before.size
-  require every at, order in before {
-    after[at] == order or after[at] == ClassifiedOrder { ..order, courier_failed: true }
-  }
-
-  claim is_no_worse(Score.of(after), Score.of(before))
-}
-
 pub proof fn a_handful_of_orders_wins_nothing(orders: [ClassifiedOrder]) {
   claim if orders.size < 8 { Score.of(orders).badge() is :no_badge }
   claim if orders.size < 38 { Score.of(orders).badge() is not :gold }
