@@ -1,8 +1,8 @@
 // A seller's score on each of the coming days, if there are no new faults.
 import ./badges { Badge }
-import ./pace { Day, a_higher_pace_is_worth_no_less, least_to_earn, new_points, worth }
+import ./pace { Day, least_to_earn, new_points, worth }
 import ./points { ClassifiedOrder, Verdict, weight }
-import ./score { Score, is_no_worse }
+import ./score { Score }
 
 // How far a forecast looks ahead.
 pub type Days = Int where 1 <= it <= 90
@@ -189,67 +189,4 @@ pub fn Forecast.days_to_show(self) -> List<Int> {
   }
 
   shown
-}
-
-// In these rules, the two forecasts have the same options, and the orders may be in any order.
-
-pub proof fn faultless_orders_never_lower_a_forecast(
-  recent: [ClassifiedOrder],
-  added: [ClassifiedOrder],
-  longer: [ClassifiedOrder],
-  days: Days,
-  chosen_pace: Size?,
-  before: Forecast,
-  after: Forecast,
-  day: Day,
-) {
-  require is_permutation(longer, recent + added), day <= days
-  require every order in added { order.outcome is :on_time | :buyer_cancelled | :pending }
-  require Forecast.of(recent, days, chosen_pace) == before
-  require Forecast.of(longer, days, chosen_pace) == after
-
-  claim is_no_worse(after.scores[day], before.scores[day])
-  claim after.scores[day].badge().percent >= before.scores[day].badge().percent
-
-  prove 0 <= before.pace <= after.pace
-
-  a_higher_pace_is_worth_no_less(day, before.pace, after.pace)
-  prove earned_on(longer, day) >= earned_on(recent, day)
-  prove lost_on(longer, day) == lost_on(recent, day)
-  prove after.scores[day].earned >= before.scores[day].earned
-    and after.scores[day].lost == before.scores[day].lost
-}
-
-pub proof fn exempt_orders_change_no_forecast(
-  recent: [ClassifiedOrder],
-  added: [ClassifiedOrder],
-  longer: [ClassifiedOrder],
-  days: Days,
-  chosen_pace: Size?,
-  before: Forecast,
-  after: Forecast,
-) {
-  require is_permutation(longer, recent + added)
-  require every order in added {
-    order.courier_failed and order.outcome is :late | :seller_cancelled
-  }
-
-  require Forecast.of(recent, days, chosen_pace) == before
-  require Forecast.of(longer, days, chosen_pace) == after
-
-  claim after == before
-
-  prove added.count(order => 0 <= order.age_in_days <= 29 and order.outcome is :on_time | :pending)
-    == 0
-  prove after.pace == before.pace
-  prove Score.of(longer) == Score.of(recent)
-  prove every day in 0..=days {
-    earned_on(longer, day) == earned_on(recent, day)
-      and lost_on(longer, day) == lost_on(recent, day)
-  }
-
-  prove after.scores == before.scores
-  prove after.if_late == before.if_late
-  prove after.keeping == before.keeping
-  prove after.rising == before.rising
 }

@@ -8,7 +8,7 @@ fn placed_by(day: Int, pace: Int) -> Int {
   if day > 0 { day * pace / 30 } else { 0 }
 }
 
-// For claims. rules.stet shows that this is what the new orders' weights add up to.
+// For claims. forecast_rules.stet shows that this is what the new orders' weights add up to.
 pub spec fn worth(day: Int, pace: Int) -> Int {
   opaque
   if day <= 30 { return 3 * (day * pace / 30) }
