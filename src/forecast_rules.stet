@@ -112,141 +112,128 @@ proof fn new_orders_earn_their_worth(
     == 3 * placed - a_month_old - two_months_old
 }
 
-// The later file has today's recent orders as `settled`, any that were too old already, and the new
-// ones. `outcome_of` stands for the old system on the later day.
-proof fn the_later_score_adds_up(
-  after: Standing,
-  settled: [Order],
-  expired: [Order],
-  added: [Order],
-  longer: [Order],
+// Today's run, and the forecast that was made from it.
+pub spec data FirstRun {
   today: Date,
-  later: Date,
-  outcome_of: fn(Order) -> Outcome,
-  day: Day,
-  pace: Int,
-) {
-  require later.day_number() == today.day_number() + day, pace >= 0
-  require is_permutation(longer, settled + expired + added),
-    is_scored(after, longer, later, outcome_of)
-  require every order in expired { order.age_in_days(today) >= 90 }
-  require came_at_pace(added, today, day, pace, outcome_of)
-
-  claim after.score.earned
-    == settled.sum(order => earns(order, outcome_of(order), later)) + worth(day, pace)
-  claim after.score.lost == settled.sum(order => loses(order, outcome_of(order), later))
-
-  the_score_adds_up_the_given_orders(after, longer, later, outcome_of)
-  new_orders_earn_their_worth(added, today, later, day, pace, outcome_of)
-  prove expired.sum(order => earns(order, outcome_of(order), later)) == 0
-  prove expired.sum(order => loses(order, outcome_of(order), later)) == 0
-}
-
-// The later file is as above, and each order that wasn't due yet is shipped on its last day.
-pub proof fn the_forecast_comes_true(
-  before: Standing,
-  after: Standing,
-  given: [Order],
-  settled: [Order],
-  expired: [Order],
-  added: [Order],
-  longer: [Order],
-  today: Date,
-  later: Date,
-  outcome_of: fn(Order) -> Outcome,
+  given: List<Order>,
+  standing: Standing,
   days: Days,
   chosen_pace: Size?,
   told: Forecast,
+}
+
+// A run on a later day of the forecast. Its file has three kinds of orders, in any order.
+pub spec data LaterRun {
+  date: Date,
   day: Day,
-) {
-  require before.is_of(before.seller, given, today)
-  require Forecast.of(before.recent, days, chosen_pace) == told
-  require 1 <= day <= days, later.day_number() == today.day_number() + day
-  require is_permutation(longer, settled + expired + added),
-    is_scored(after, longer, later, outcome_of)
-  require settled.size == before.recent.size
-  require every at, order in before.recent {
-    settled[at].age_in_days(today) == order.age_in_days
-      and settled[at].courier_failed == order.courier_failed
-      and outcome_of(settled[at])
-        == if order.outcome is :pending and not later.is_before(order.ship_by) {
-          :on_time
+  file: List<Order>,
+  settled: List<Order>,  // the first run's recent orders, with whatever has happened to them since
+  expired: List<Order>,  // those that were too old already
+  added: List<Order>,    // the new ones
+  standing: Standing,
+}
+
+// True if all went as the forecast supposes, except that an order that wasn't due yet may have been
+// shipped before its "Ship by" day. `outcome_of` stands for the old system on the later day.
+spec fn went_as_supposed(
+  first: FirstRun,
+  later: LaterRun,
+  outcome_of: fn(Order) -> Outcome,
+) -> Bool {
+  first.standing.is_of(first.standing.seller, first.given, first.today)
+    and 1 <= later.day <= first.days
+    and later.date.day_number() == first.today.day_number() + later.day
+    and is_permutation(later.file, later.settled + later.expired + later.added)
+    and is_scored(later.standing, later.file, later.date, outcome_of)
+    and later.settled.size == first.standing.recent.size
+    and (every at, order in first.standing.recent {
+      later.settled[at].age_in_days(first.today) == order.age_in_days
+        and later.settled[at].courier_failed == order.courier_failed
+        and if order.outcome is :pending {
+          outcome_of(later.settled[at]) is :on_time
+            or (outcome_of(later.settled[at]) is :pending and later.date.is_before(order.ship_by))
         } else {
-          order.outcome
+          outcome_of(later.settled[at]) == order.outcome
         }
-  }
-
-  require every order in expired { order.age_in_days(today) >= 90 }
-  require came_at_pace(added, today, day, told.pace, outcome_of)
-
-  claim after.score == told.scores[day]
-
-  the_later_score_adds_up(
-    after, settled, expired, added, longer, today, later, outcome_of, day, told.pace,
-  )
-  prove every at, order in before.recent {
-    earns(settled[at], outcome_of(settled[at]), later) == earns_on(order, day)
-      and loses(settled[at], outcome_of(settled[at]), later) == loses_on(order, day)
-  }
-
-  prove settled.sum(order => earns(order, outcome_of(order), later))
-    == before.recent.sum(order => earns_on(order, day))
-  prove settled.sum(order => loses(order, outcome_of(order), later))
-    == before.recent.sum(order => loses_on(order, day))
+    })
+    and (every order in later.expired { order.age_in_days(first.today) >= 90 })
+    and came_at_pace(later.added, first.today, later.day, first.told.pace, outcome_of)
 }
 
-// Here each order that wasn't due yet is shipped on any day up to the one that the letter gives, so
-// until then it may still be waiting. The rest is as above.
-pub proof fn shipping_by_the_deadlines_keeps_up_with_the_forecast(
-  before: Standing,
-  after: Standing,
-  given: [Order],
-  settled: [Order],
-  expired: [Order],
-  added: [Order],
-  longer: [Order],
-  today: Date,
-  later: Date,
+// So the later run loses just what was forecast, and only the settled orders' credit is left open.
+proof fn the_later_score_adds_up(
+  first: FirstRun,
+  later: LaterRun,
   outcome_of: fn(Order) -> Outcome,
-  days: Days,
-  chosen_pace: Size?,
-  told: Forecast,
-  day: Day,
 ) {
-  require before.is_of(before.seller, given, today)
-  require Forecast.of(before.recent, days, chosen_pace) == told
-  require 1 <= day <= days, later.day_number() == today.day_number() + day
-  require is_permutation(longer, settled + expired + added),
-    is_scored(after, longer, later, outcome_of)
-  require settled.size == before.recent.size
-  require every at, order in before.recent {
-    settled[at].age_in_days(today) == order.age_in_days
-      and settled[at].courier_failed == order.courier_failed
-      and if order.outcome is :pending {
-        outcome_of(settled[at]) is :on_time
-          or (outcome_of(settled[at]) is :pending and later.is_before(order.ship_by))
-      } else {
-        outcome_of(settled[at]) == order.outcome
-      }
-  }
+  require Forecast.of(first.standing.recent, first.days, first.chosen_pace) == first.told
+  require went_as_supposed(first, later, outcome_of)
 
-  require every order in expired { order.age_in_days(today) >= 90 }
-  require came_at_pace(added, today, day, told.pace, outcome_of)
+  claim later.standing.score.earned
+    == later.settled.sum(order => earns(order, outcome_of(order), later.date))
+      + worth(later.day, first.told.pace)
+  claim later.standing.score.lost == first.told.scores[later.day].lost
 
-  claim is_no_worse(after.score, told.scores[day])
-  claim after.score.badge().percent >= told.scores[day].badge().percent
-
-  the_later_score_adds_up(
-    after, settled, expired, added, longer, today, later, outcome_of, day, told.pace,
+  the_score_adds_up_the_given_orders(later.standing, later.file, later.date, outcome_of)
+  new_orders_earn_their_worth(
+    later.added, first.today, later.date, later.day, first.told.pace, outcome_of,
   )
-  prove every at, order in before.recent {
-    earns(settled[at], outcome_of(settled[at]), later) >= earns_on(order, day)
-      and loses(settled[at], outcome_of(settled[at]), later) == loses_on(order, day)
+  prove later.expired.sum(order => earns(order, outcome_of(order), later.date)) == 0
+  prove later.expired.sum(order => loses(order, outcome_of(order), later.date)) == 0
+
+  (recent, settled) = (first.standing.recent, later.settled)
+  prove every at, order in recent {
+    loses(settled[at], outcome_of(settled[at]), later.date) == loses_on(order, later.day)
   }
 
-  prove settled.sum(order => earns(order, outcome_of(order), later))
-    >= before.recent.sum(order => earns_on(order, day))
-  prove settled.sum(order => loses(order, outcome_of(order), later))
-    == before.recent.sum(order => loses_on(order, day))
-  prove after.score.earned >= told.scores[day].earned and after.score.lost == told.scores[day].lost
+  prove settled.sum(order => loses(order, outcome_of(order), later.date))
+    == recent.sum(order => loses_on(order, later.day))
+}
+
+pub proof fn shipping_by_the_deadlines_keeps_up_with_the_forecast(
+  first: FirstRun,
+  later: LaterRun,
+  outcome_of: fn(Order) -> Outcome,
+) {
+  require Forecast.of(first.standing.recent, first.days, first.chosen_pace) == first.told
+  require went_as_supposed(first, later, outcome_of)
+
+  claim is_no_worse(later.standing.score, first.told.scores[later.day])
+  claim later.standing.score.badge().percent >= first.told.scores[later.day].badge().percent
+
+  the_later_score_adds_up(first, later, outcome_of)
+  (recent, settled) = (first.standing.recent, later.settled)
+  prove every at, order in recent {
+    earns(settled[at], outcome_of(settled[at]), later.date) >= earns_on(order, later.day)
+  }
+
+  prove settled.sum(order => earns(order, outcome_of(order), later.date))
+    >= recent.sum(order => earns_on(order, later.day))
+  prove later.standing.score.earned >= first.told.scores[later.day].earned
+}
+
+// If no order is shipped before its "Ship by" day, either, the forecast is exact.
+pub proof fn the_forecast_comes_true(
+  first: FirstRun,
+  later: LaterRun,
+  outcome_of: fn(Order) -> Outcome,
+) {
+  require Forecast.of(first.standing.recent, first.days, first.chosen_pace) == first.told
+  require went_as_supposed(first, later, outcome_of)
+  require every at, order in first.standing.recent {
+    if order.outcome is :pending and later.date.is_before(order.ship_by) {
+      outcome_of(later.settled[at]) is :pending
+    }
+  }
+
+  claim later.standing.score == first.told.scores[later.day]
+
+  the_later_score_adds_up(first, later, outcome_of)
+  (recent, settled) = (first.standing.recent, later.settled)
+  prove every at, order in recent {
+    earns(settled[at], outcome_of(settled[at]), later.date) == earns_on(order, later.day)
+  }
+
+  prove settled.sum(order => earns(order, outcome_of(order), later.date))
+    == recent.sum(order => earns_on(order, later.day))
 }
