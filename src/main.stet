@@ -150,7 +150,7 @@ claim before comparison.report(all_shown, today) {
     and every shown in all_shown { is_from_the_file(shown, today) }
 }
 
-fn main() -> u8 {
+pub fn main() -> u8 {
   options = cli.read<Options>("seller-badges") catch e { return cli.report(e) }
   today = options.today else date_in_turkey(Clock.now())
   output = report(options.command, today) catch e {

@@ -2,16 +2,9 @@
 import csv
 import unicode
 import server/scenarios { CommandResult, run_command, start_command, write_file }
-import ./helpers { day, header, last_known_year, unknown_year }
-
-const example: Str = embed "../examples/orders.csv"
-
-fn with_tool(scene: fn()) {
-  scenarios.run(main, autostart: false, files: [("orders.csv", example)], scene)
-}
-
-fn refusal(exit_code: u8, message: Str) -> CommandResult {
-  CommandResult { exit_code, stderr: "seller-badges: {message}\n" }
+import ./helpers {
+  day, example, header, last_known_year, prompt_rows, refusal, run_on_edited, run_on_rows,
+  unknown_year, with_tool,
 }
 
 test "compare sets the old badges beside the new" with scenarios {
@@ -90,15 +83,9 @@ test "orders from after the day are left out openly, and equal scores go by name
 
   with_tool(() => {
     // The old system has the feast days of neither year.
-    write_file("odd.csv", header + "1,b,9999-12-31 10:00,,,,\n1,a,0001-01-01 10:00,,,,\n")
-    expect run_command("compare odd.csv --today 2027-01-06") == CommandResult { stdout: expected }
+    rows = "1,b,9999-12-31 10:00,,,,\n1,a,0001-01-01 10:00,,,,\n"
+    expect run_on_rows("compare", rows) == CommandResult { stdout: expected }
   })
-}
-
-// Runs a command on a file of these rows.
-fn run_on_rows(command: Str, rows: Str) -> CommandResult {
-  write_file("rows.csv", header + rows)
-  run_command("{command} rows.csv --today 2027-01-06")
 }
 
 test "a shipping or cancelling with no time is at the end of its day" with scenarios {
@@ -296,12 +283,6 @@ test "stray quotes in the sellers can't merge two orders" with scenarios {
   })
 }
 
-// Runs a command on the example, with one piece of its text replaced.
-fn run_on_edited(command: Str, from: Str, to: Str) -> CommandResult {
-  write_file("edited.csv", example.replace(from, to))
-  run_command("{command} edited.csv --today 2027-01-06")
-}
-
 test "a seller can't shed a fault through a no-break space or a separate cedilla" with scenarios {
   with_tool(() => {
     for name in ["Çınar Kitap\u{a0}", "C\u{327}ınar Kitap"] {
@@ -414,16 +395,6 @@ test "a reader that goes away ends the tool with 141" with scenarios {
     process.close_output()
     expect process.wait_for_exit(1m) == 141
   })
-}
-
-// Rows for orders that were placed and shipped on one day, with ids that count from 1.
-fn prompt_rows(count: Int, prefix: Str, seller: Str, date: Str) -> Text {
-  var rows = ""
-  for number in 1..=count {
-    rows += "{prefix}{number},{seller},{date} 09:00,{date} 16:00,,,\n"
-  }
-
-  rows
 }
 
 test "a forecast shows each badge that's lost as the orders age" with scenarios {
@@ -589,8 +560,7 @@ test "one seller's forecast, for the fewest days at the highest pace" with scena
 test "a forecast runs into a year whose feast days aren't known" with scenarios {
   with_tool(() => {
     today = "{last_known_year}-12-27"
-    write_file("rows.csv", header + "N1,Zeki,{today} 10:00,,,,\n")
-    expect run_command("forecast rows.csv --today {today} --days 10 --pace 0").stdout
+    expect run_on_rows("forecast --days 10 --pace 0", "N1,Zeki,{today} 10:00,,,,\n", today).stdout
       .contains("\n{unknown_year}-01-06     3/9  33.3%  no badge\n")
   })
 }
@@ -616,8 +586,7 @@ test "a forecast runs on over a year's end" with scenarios {
 
   with_tool(() => {
     rows = prompt_rows(8, "G", "Zeki", "2030-12-02") + "N1,Zeki,2030-12-27 10:00,,,,\n"
-    write_file("rows.csv", header + rows)
-    expect run_command("forecast rows.csv --today 2030-12-27 --days 10 --pace 7")
+    expect run_on_rows("forecast --days 10 --pace 7", rows, today: "2030-12-27")
       == CommandResult { stdout: expected }
   })
 }
@@ -825,12 +794,7 @@ test "a letter names each order that's passed over, whatever --max-ids is" with 
 }
 
 test "--max-ids shortens each deadline by itself" with scenarios {
-  var rows = ""
-  for number in 1..=18 {
-    rows += "G{number},Zeki,2026-12-21 10:00,2026-12-21 16:00,,,\n"
-  }
-
-  rows += """
+  rows = prompt_rows(18, "G", "Zeki", "2026-12-21") + """
     C2,Zeki,2027-01-06 15:00,,,,
     C4,Zeki,2027-01-06 15:00,,,,
     C1,Zeki,2027-01-06 15:00,,,,
@@ -1037,8 +1001,7 @@ test "a forecast shows the badge that's lost while orders wait out a feast" with
     """
 
   with_tool(() => {
-    write_file("rows.csv", header + rows)
-    expect run_command("forecast rows.csv --today 2026-05-26 --days 7 --pace 0")
+    expect run_on_rows("forecast --days 7 --pace 0", rows, today: "2026-05-26")
       == CommandResult { stdout: expected }
   })
 }
@@ -1072,8 +1035,7 @@ test "a forecast counts each order from its own deadline, or tomorrow if it's to
     """
 
   with_tool(() => {
-    write_file("rows.csv", header + rows)
-    expect run_command("forecast rows.csv --today 2027-01-08 --days 3")
+    expect run_on_rows("forecast --days 3", rows, today: "2027-01-08")
       == CommandResult { stdout: expected }
   })
 }
