@@ -140,3 +140,104 @@ test "a fault that's supposed shipped earns its own weight, whatever it lost" wi
     expect run_on_rows("explain", rows) == CommandResult { stdout: expected }
   })
 }
+
+test "faults are weighed by their age, and listed for a seller with gold too" with scenarios {
+  faults = """
+    L29,Ege,2026-12-08 10:00,,,,
+    L30,Ege,2026-12-07 10:00,,,,
+    L59,Ege,2026-11-08 10:00,,,,
+    L60,Ege,2026-11-07 10:00,,,,
+    L89,Ege,2026-10-09 10:00,,,,
+    L90,Ege,2026-10-08 10:00,,,,
+    C1,Ege,2026-10-20 10:00,2026-10-20 12:00,2026-10-21 09:00,seller,
+    B2,Ege,2026-11-23 10:00,,2026-11-25 09:00,buyer,
+    B10,Ege,2026-11-23 10:00,,2026-11-25 09:00,buyer,
+    L1,Altın,2026-12-21 10:00,2026-12-23 09:00,,,
+    """
+
+  rows =
+    prompt_rows(6, "G", "Ege", "2026-12-21") + prompt_rows(57, "G", "Altın", "2026-12-21") + faults
+
+  expected = """
+    == Altın, on 2027-01-06 ==
+    You have gold, with a score of 171/180 (95.0%).
+    The old system gives you gold, with 98%.
+
+                                    Orders  Earned  Possible
+    shipped on time                     57     171       171
+    not shipped on time                  1       0         3
+    caution, the same for everyone               0         6
+    your score                                 171       180
+
+    Held back by  Why                  Was due     Days old  Points lost
+    L1            not shipped on time  2026-12-22        16            3
+
+    There's no higher badge.
+
+    == Ege, on 2027-01-06 ==
+    You have no badge, with a score of 18/39 (46.1%).
+    The old system gives you no badge, with 32%.
+
+                                    Orders  Earned  Possible
+    shipped on time                      6      18        18
+    not shipped on time                  7       0        13
+    cancelled by the seller              1       0         2
+    90 or more days old                  1       0         0
+    caution, the same for everyone               0         6
+    your score                                  18        39
+
+    Held back by  Why                      Was due     Days old  Points lost
+    L29           not shipped on time      2026-12-09        29            3
+    L30           not shipped on time      2026-12-08        30            2
+    B10           not shipped on time      2026-11-24        44            2
+    B2            not shipped on time      2026-11-24        44            2
+    L59           not shipped on time      2026-11-10        59            2
+    C1            cancelled by the seller  2026-10-21        78            2
+    L60           not shipped on time      2026-11-10        60            1
+    L89           not shipped on time      2026-10-12        89            1
+    Had the first 7 orders listed been shipped on time, you would have reached bronze.
+
+    22 more good orders today would earn bronze, which takes 80%.
+
+    """
+
+  with_tool(() => {
+    expect run_on_rows("explain", rows) == CommandResult { stdout: expected }
+  })
+}
+
+test "a deadline allows for the 15:00 cutoff, weekends and holidays" with scenarios {
+  rows = """
+    A1,Ege,2026-10-28 14:59,2026-10-30 23:59,,,
+    A2,Ege,2026-10-28 14:59,2026-10-31 00:00,,,
+    A3,Ege,2026-10-28 15:00,2026-11-02 23:59,,,
+    A4,Ege,2026-10-29 09:00,2026-11-03 09:00,,,
+    A5,Ege,2026-12-31 16:00,2027-01-05 18:00,,,
+    A6,Ege,2026-12-31 14:00,2027-01-05 09:00,,,
+    """
+
+  expected = """
+    == Ege, on 2027-01-06 ==
+    You have no badge, with a score of 5/16 (31.2%).
+    The old system gives you no badge, with 50%.
+
+                                    Orders  Earned  Possible
+    shipped on time                      3       5         5
+    not shipped on time                  3       0         5
+    caution, the same for everyone               0         6
+    your score                                   5        16
+
+    Held back by  Why                  Was due     Days old  Points lost
+    A6            not shipped on time  2027-01-04         6            3
+    A4            not shipped on time  2026-11-02        69            1
+    A2            not shipped on time  2026-10-30        70            1
+    Even with no faults, you would have too few recent orders for bronze.
+
+    13 more good orders today would earn bronze, which takes 80%.
+
+    """
+
+  with_tool(() => {
+    expect run_on_rows("explain", rows) == CommandResult { stdout: expected }
+  })
+}

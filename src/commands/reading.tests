@@ -162,3 +162,50 @@ test "no spelling of a cell, a heading or --seller changes what's printed" (
     expect run_command("explain respelled.csv --today 2027-01-06 --seller '{name}'") == letter
   })
 }
+
+test "an untidy export from a spreadsheet is read as it was meant" with scenarios {
+  text = """
+    \u{feff};;;;;;;
+    courier_failed;note;seller;order_id;placed_at;shipped_at;cancelled_by;cancelled_at
+    ;1,5 kg;Çınar Kitap;A1;2026-12-21 10:00;2026-12-21 16:00;;
+
+    TRUE;;C\u{327}ınar Kitap;A2;2026-12-21T10:00;2026-12-25 16:00;;
+    0;;Çınar Kitap\u{a0}; A3 ;2026-12-21 10:00:00;2026-12-25 16:00;;
+    ;;çınar kitap;A1;2026-12-21 10:00;;;
+
+    """
+
+  expected = """
+    == Çınar Kitap, on 2027-01-06 ==
+    You have no badge, with a score of 3/12 (25.0%).
+    The old system gives you no badge, with 33%.
+
+                                    Orders  Earned  Possible
+    shipped on time                      1       3         3
+    not shipped on time                  1       0         3
+    exempt, as the courier failed        1       0         0
+    caution, the same for everyone               0         6
+    your score                                   3        12
+
+    Held back by  Why                  Was due     Days old  Points lost
+    A3            not shipped on time  2026-12-22        16            3
+    Even with no faults, you would have too few recent orders for bronze.
+    Not held against you, as the courier failed: A2.
+
+    11 more good orders today would earn bronze, which takes 80%.
+
+    """
+
+  with_tool(() => {
+    write_file("export.csv", text.replace("\n", "\r\n"))
+    expect run_command("explain export.csv --today 2027-01-06 --seller ' C\u{327}ınar Kitap'")
+      == CommandResult { stdout: expected }
+  })
+}
+
+test "--seller doesn't find a name that differs by a capital" with scenarios {
+  with_tool(() => {
+    expect run_on_rows("forecast --seller ege", prompt_rows(1, "G", "Ege", "2026-12-21"))
+      == refusal(1, "the file has no seller named ege")
+  })
+}
