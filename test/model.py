@@ -46,6 +46,9 @@ COLUMNS = "order_id seller placed_at shipped_at cancelled_at cancelled_by courie
 
 Order = namedtuple("Order", "placed_at shipped_at cancelled_at cancelled_by", defaults=[None] * 3)
 Row = namedtuple("Row", "id order courier_failed")
+# A seller's line of compare's table, after the name.
+Cells = namedtuple("Cells", "old_score old_badge points score badge change way_up")
+ForecastRow = namedtuple("ForecastRow", "points badge")
 rng = random.Random()
 
 
@@ -109,12 +112,21 @@ def has_doubtful_year(row, today):
     return any(0 <= (today - day).days <= 89 and (day - placed).days >= 365 for day in event_days(row))
 
 
+def weight(days_old):
+    return 3 - days_old // 30 if 0 <= days_old < 90 else 0
+
+
 def points(row, today):
     """What an order earns and loses."""
-    weight = 3 - age(row, today) // 30 if 0 <= age(row, today) < 90 else 0
     outcome = plain_rules.outcome(row.order, today)
     cost = 0 if row.courier_failed else {"late": 1, "seller_cancelled": 2}.get(outcome, 0)
-    return weight * (outcome == "on_time"), weight * cost
+    worth = weight(age(row, today))
+    return worth * (outcome == "on_time"), worth * cost
+
+
+def loss(row, today):
+    _, lost = points(row, today)
+    return lost
 
 
 def fraction(rows, today):
@@ -133,6 +145,10 @@ def goal(earned, total):
     while (better := badge(earned + 3 * count, total + 3 * count)) == badge(earned, total):
         count += 1
     return better, count
+
+
+def percentage(earned, total):
+    return "%d.%d%%" % divmod(1000 * earned // total, 10)
 
 
 def counted(count, noun):
@@ -155,8 +171,7 @@ def expected_cells(rows, today):
     if now != "gold":
         better, count = goal(earned, total)
         way_up = f"{better} in {counted(count, 'good order')}"
-    shown = "%d.%d%%" % divmod(1000 * earned // total, 10)
-    return [f"{old_score}%", old_badge, f"{earned}/{total}", shown, now, change, way_up]
+    return Cells(f"{old_score}%", old_badge, f"{earned}/{total}", percentage(earned, total), now, change, way_up)
 
 
 def kind(row, today):
@@ -167,12 +182,19 @@ def kind(row, today):
     return KINDS["exempt" if row.courier_failed and outcome in ("late", "seller_cancelled") else outcome]
 
 
+def date_warnings(rows, today):
+    if passed_over := sorted(row.id for row in rows if is_passed_over(row, today)):
+        yield f"Passed over, as it's dated after this day: the shipping or cancelling of {', '.join(passed_over)}."
+    if doubtful := sorted(row.id for row in rows if has_doubtful_year(row, today)):
+        yield f"{CHECK_THE_YEAR}: {', '.join(doubtful)}."
+
+
 def expected_letter(rows, today, max_ids=None):
     """The lines below the heading that aren't empty, with two spaces between a table's cells."""
-    old_score, old_badge, shown_fraction, shown, now, *_ = expected_cells(rows, today)
+    cells = expected_cells(rows, today)
     earned, total = fraction(rows, today)
-    yield f"You have {now}, with a score of {shown_fraction} ({shown})."
-    yield f"The old system gives you {old_badge}, with {old_score}."
+    yield f"You have {cells.badge}, with a score of {cells.points} ({cells.score})."
+    yield f"The old system gives you {cells.old_badge}, with {cells.old_score}."
 
     yield "  Orders  Earned  Possible"
     for title in KINDS.values():
@@ -181,21 +203,19 @@ def expected_letter(rows, today, max_ids=None):
     yield "caution, the same for everyone  0  6"
     yield f"your score  {earned}  {total}"
 
-    faults = [(lost, row) for row in rows if (lost := points(row, today)[1])]
-    faults.sort(key=lambda fault: (-fault[0], age(fault[1], today), fault[1].id))
+    faults = [row for row in rows if loss(row, today)]
+    faults.sort(key=lambda row: (-loss(row, today), age(row, today), row.id))
     yield "Held back by  Why  Was due  Days old  Points lost" if faults else "No order held you back."
-    for lost, row in faults:
-        yield f"{row.id}  {kind(row, today)}  {plain_rules.due(row.order.placed_at)}  {age(row, today)}  {lost}"
-    if faults and now != "gold":
-        yield what_stood_in_the_way(earned, total, [(lost, 3 - age(row, today) // 30) for lost, row in faults])
+    for row in faults:
+        due = plain_rules.due(row.order.placed_at)
+        yield f"{row.id}  {kind(row, today)}  {due}  {age(row, today)}  {loss(row, today)}"
+    if faults and cells.badge != "gold":
+        yield what_stood_in_the_way(earned, total, [(loss(row, today), weight(age(row, today))) for row in faults])
     if exempt := sorted(row.id for row in rows if kind(row, today) == KINDS["exempt"]):
         yield f"Not held against you, as the courier failed: {listed(exempt, max_ids)}."
-    if passed_over := sorted(row.id for row in rows if is_passed_over(row, today)):
-        yield f"Passed over, as it's dated after this day: the shipping or cancelling of {', '.join(passed_over)}."
-    if doubtful := sorted(row.id for row in rows if has_doubtful_year(row, today)):
-        yield f"{CHECK_THE_YEAR}: {', '.join(doubtful)}."
+    yield from date_warnings(rows, today)
 
-    if now == "gold":
+    if cells.badge == "gold":
         yield "There's no higher badge."
     else:
         better, count = goal(earned, total)
@@ -241,8 +261,9 @@ def expected_forecast(rows, today, days, pace, max_ids=None):
     aged = [fraction(supposed if day else rows, today + timedelta(day)) for day in range(days + 1)]
 
     def on(day, pace):
-        gain = sum(new_orders(pace, placed) * (3 - (day - placed) // 30) for placed in range(1, day + 1))
-        return aged[day][0] + gain, aged[day][1] + gain
+        gain = sum(new_orders(pace, placed) * weight(day - placed) for placed in range(1, day + 1))
+        earned, total = aged[day]
+        return earned + gain, total + gain
 
     def least_pace(wanted, on_days):
         def is_enough(pace):
@@ -256,22 +277,19 @@ def expected_forecast(rows, today, days, pace, max_ids=None):
     for day in range(days + 1):
         earned, total = on(day, pace)
         if day in (0, days) or badge(earned, total) != badge(*on(day - 1, pace)):
-            shown = "%d.%d%%" % divmod(1000 * earned // total, 10)
-            yield f"{today + timedelta(day)}  {earned}/{total}  {shown}  {badge(earned, total)}"
+            yield f"{today + timedelta(day)}  {earned}/{total}  {percentage(earned, total)}  {badge(earned, total)}"
 
     waiting = [row for row in rows if kind(row, today) == KINDS["pending"]]
     for due in sorted({plain_rules.due(row.order.placed_at) for row in waiting}):
         ids = sorted(row.id for row in waiting if plain_rules.due(row.order.placed_at) == due)
         yield f"Ship by {due}: {listed(ids, max_ids)}."
     if waiting:
-        lost = sum(3 - age(row, today) // 30 for row in waiting if not row.courier_failed)
-        yield f"With all of that late, you would have {badge(aged[0][0], aged[0][1] + lost)} today."
+        earned, total = aged[0]
+        lost = sum(weight(age(row, today)) for row in waiting if not row.courier_failed)
+        yield f"With all of that late, you would have {badge(earned, total + lost)} today."
     if later := sum(age(row, today) < 0 for row in rows):
         yield f"Left out: {counted(later, 'order')} placed after this day."
-    if passed_over := sorted(row.id for row in rows if is_passed_over(row, today)):
-        yield f"Passed over, as it's dated after this day: the shipping or cancelling of {', '.join(passed_over)}."
-    if doubtful := sorted(row.id for row in rows if has_doubtful_year(row, today)):
-        yield f"{CHECK_THE_YEAR}: {', '.join(doubtful)}."
+    yield from date_warnings(rows, today)
 
     now = badge(*aged[0])
     if now != "no badge":
@@ -283,7 +301,8 @@ def expected_forecast(rows, today, days, pace, max_ids=None):
         yield f"Having {better} on {today + timedelta(days)} takes {least_pace(better, [days])}."
 
 
-def run(command, sellers, today, *options):
+def run(command, sellers, today, **options):
+    """What the command prints for these sellers' orders, shuffled. An option that's None is left out."""
     lines = [
         [id, name, placed_at, written(shipped_at), written(cancelled_at), cancelled_by, courier_failed]
         for name, rows in sellers.items()
@@ -293,46 +312,52 @@ def run(command, sellers, today, *options):
     path = f"orders-{os.getpid()}.csv"
     with open(path, "w", newline="", encoding="utf-8") as file:
         csv.writer(file).writerows([COLUMNS, *lines])
-    arguments = [os.environ["PROGRAM"], command, path, "--today", str(today), *options]
+    arguments = [os.environ["PROGRAM"], command, path, "--today", str(today)]
+    for option, value in options.items():
+        if value is not None:
+            arguments += [f"--{option.replace('_', '-')}", str(value)]
     return subprocess.check_output(arguments, encoding="utf-8")
 
 
 def compare(sellers, today):
     table = run("compare", sellers, today).split("\n\n")[0].splitlines()[1:]
-    return {name: cells for name, *cells in (re.split("  +", line) for line in table)}
+    return {name: Cells(*cells) for name, *cells in (re.split("  +", line) for line in table)}
 
 
-def letters(sellers, today, *options):
+def lines_of(letter):
+    """As the model gives them: none is empty, and a table's cells have two spaces between them."""
+    return [re.sub("  +", "  ", line) for line in letter.splitlines() if line]
+
+
+def letters(sellers, today, max_ids=None):
     """Each letter's seller and text, in the order that they're printed."""
-    parts = re.split(rf"^== (.*), on {today} ==$", run("explain", sellers, today, *options), flags=re.M)[1:]
+    output = run("explain", sellers, today, max_ids=max_ids)
+    parts = re.split(rf"^== (.*), on {today} ==$", output, flags=re.M)[1:]
     return list(zip(parts[::2], parts[1::2]))
 
 
-def forecasts(sellers, today, days, pace=None, *others):
-    """Each seller's lines, as expected_forecast gives them, in the order that they're printed."""
-    options = ["--days", str(days)] + ([] if pace is None else ["--pace", str(pace)]) + list(others)
-    parts = re.split(rf"^== (.*), forecast on {today} ==$", run("forecast", sellers, today, *options), flags=re.M)[1:]
-    return {
-        name: [re.sub("  +", "  ", line) for line in letter.splitlines() if line]
-        for name, letter in zip(parts[::2], parts[1::2])
-    }
+def forecasts(sellers, today, days, pace=None, max_ids=None):
+    """Each seller's lines, in the order that they're printed."""
+    output = run("forecast", sellers, today, days=days, pace=pace, max_ids=max_ids)
+    parts = re.split(rf"^== (.*), forecast on {today} ==$", output, flags=re.M)[1:]
+    return {name: lines_of(letter) for name, letter in zip(parts[::2], parts[1::2])}
 
 
 def table_of(forecast):
     """The points and the badge of each day that has a row."""
     rows = [line.split("  ") for line in forecast if line[0].isdigit()]
-    return {date.fromisoformat(day): (shown, name) for day, shown, _, name in rows}
+    return {date.fromisoformat(day): ForecastRow(shown, name) for day, shown, _, name in rows}
 
 
 def check_comparison(sellers, table, today):
     assert list(table) == sorted(sellers, key=lambda name: (-Fraction(*fraction(sellers[name], today)), name))
     for name, rows in sellers.items():
         assert table[name] == expected_cells(rows, today), (name, table[name], expected_cells(rows, today))
-    assert {cells[4] for cells in table.values()} == set(BARS), "the sample should reach every badge"
+    assert {cells.badge for cells in table.values()} == set(BARS), "the sample should reach every badge"
 
 
 def check_summary(sellers, table, today):
-    changes = Counter(cells[5] for cells in table.values())
+    changes = Counter(cells.change for cells in table.values())
     later = sum(age(row, today) < 0 for rows in sellers.values() for row in rows)
     passed_over = sum(is_passed_over(row, today) for rows in sellers.values() for row in rows)
     doubtful = sum(has_doubtful_year(row, today) for rows in sellers.values() for row in rows)
@@ -344,18 +369,17 @@ def check_summary(sellers, table, today):
     ]
 
 
-def check_letters(sellers, table, today):
-    told = letters(sellers, today)
-    assert [name for name, _ in told] == list(table)
+def check_letters(sellers, table, today, max_ids=None):
+    told = letters(sellers, today, max_ids)
+    assert [name for name, _ in told] == [name for name in table if name in sellers]
     for name, letter in told:
-        lines = [re.sub("  +", "  ", line) for line in letter.splitlines() if line]
-        expected = list(expected_letter(sellers[name], today))
-        assert lines == expected, "\n".join([letter, *expected])
+        expected = list(expected_letter(sellers[name], today, max_ids))
+        assert lines_of(letter) == expected, "\n".join([letter, *expected])
 
 
 def check_the_promise(sellers, table, today):
     """Adds the printed number of good orders to the file, and then one fewer."""
-    goals = {name: re.match(r"(\w+) in ([\d,]+)", cells[6]) for name, cells in table.items()}
+    goals = {name: re.match(r"(\w+) in ([\d,]+)", cells.way_up) for name, cells in table.items()}
     goals = {name: (goal[1], int(goal[2].replace(",", ""))) for name, goal in goals.items() if goal}
     for short_by in (0, 1):
         longer = {
@@ -364,7 +388,7 @@ def check_the_promise(sellers, table, today):
         }
         after = compare(longer, today)
         for name, (promised, _) in goals.items():
-            assert after[name][4] == RANKS[RANKS.index(promised) - short_by], (name, after[name])
+            assert after[name].badge == RANKS[RANKS.index(promised) - short_by], (name, after[name])
 
 
 def with_first_faults_shipped(rows, letter, count):
@@ -380,16 +404,16 @@ def check_what_stood_in_the_way(sellers, table, today):
     for name, letter in letters(sellers, today):
         if told := re.search(r"Had the first (\d*) ?orders? listed .* reached (\w+)", letter):
             count = int(told[1] or 1)
-            assert RANKS.index(told[2]) == RANKS.index(table[name][4]) + 1, letter
+            assert RANKS.index(told[2]) == RANKS.index(table[name].badge) + 1, letter
             enough[name] = with_first_faults_shipped(sellers[name], letter, count)
             too_few[name] = with_first_faults_shipped(sellers[name], letter, count - 1)
         elif "Even with no faults" in letter:
             too_few[name] = with_first_faults_shipped(sellers[name], letter, None)
     assert 0 < len(enough) < len(too_few), "the sample should have both kinds of letter"
     for name, cells in compare(enough, today).items():
-        assert BARS[cells[4]] > BARS[table[name][4]], f"{name} is told of too few faults"
+        assert BARS[cells.badge] > BARS[table[name].badge], f"{name} is told of too few faults"
     for name, cells in compare(too_few, today).items():
-        assert cells[4] == table[name][4], f"{name} needed fewer faults shipped than the letter says"
+        assert cells.badge == table[name].badge, f"{name} needed fewer faults shipped than the letter says"
 
 
 def with_exempt_orders(sellers, today):
@@ -401,7 +425,8 @@ def with_exempt_orders(sellers, today):
 def check_exempt_orders(sellers, table, today):
     after = compare(with_exempt_orders(sellers, today), today)
     for name, cells in table.items():
-        assert after[name][2:5] == cells[2:5] and after[name][6] == cells[6], name
+        for column in ("points", "score", "badge", "way_up"):
+            assert getattr(after[name], column) == getattr(cells, column), (name, column)
 
 
 def with_faultless_orders(sellers, today):
@@ -418,7 +443,7 @@ def with_faultless_orders(sellers, today):
 def check_faultless_orders(sellers, table, today):
     after = compare(with_faultless_orders(sellers, today), today)
     for name, cells in table.items():
-        assert Fraction(after[name][2]) >= Fraction(cells[2]), name
+        assert Fraction(after[name].points) >= Fraction(cells.points), name
 
 
 def check_mistyped_years(sellers, today):
@@ -455,13 +480,12 @@ def check_earlier_years(sellers, today):
     assert run("compare", mistyped, today).endswith(f"{CHECK_THE_YEAR}: {counted(len(mistyped), 'order')}.\n")
 
 
-def check_forecasts(sellers, table, today):
-    for days, pace in [(90, None), (rng.randint(1, 89), rng.choice([0, 7, 45, 1_000_000]))]:
-        told = forecasts(sellers, today, days, pace)
-        assert list(told) == [name for name in table if name in sellers]
-        for name, lines in told.items():
-            expected = list(expected_forecast(sellers[name], today, days, pace))
-            assert lines == expected, "\n".join([*lines, "", *expected])
+def check_forecasts(sellers, table, today, days, pace, max_ids=None):
+    told = forecasts(sellers, today, days, pace, max_ids)
+    assert list(told) == [name for name in table if name in sellers]
+    for name, lines in told.items():
+        expected = list(expected_forecast(sellers[name], today, days, pace, max_ids))
+        assert lines == expected, "\n".join([*lines, "", *expected])
 
 
 def check_forecasts_with_added_orders(sellers, today):
@@ -471,7 +495,7 @@ def check_forecasts_with_added_orders(sellers, today):
     for name, lines in forecasts(with_faultless_orders(sellers, today), today, days).items():
         earlier, later = table_of(before[name]), table_of(lines)
         for day in earlier.keys() & later.keys():
-            assert Fraction(later[day][0]) >= Fraction(earlier[day][0]), name
+            assert Fraction(later[day].points) >= Fraction(earlier[day].points), name
 
 
 def check_the_forecast_comes_true(sellers, today, days):
@@ -485,8 +509,8 @@ def check_the_forecast_comes_true(sellers, today, days):
         for name, letter in letters(future, day):
             has, shown = re.search(r"You have (.*), with a score of (\S+)", letter).groups()
             latest = max(row for row in tables[name] if row <= day)
-            assert has == tables[name][latest][1], (name, day)
-            assert latest < day or shown == tables[name][day][0], (name, day)
+            assert has == tables[name][latest].badge, (name, day)
+            assert latest < day or shown == tables[name][day].points, (name, day)
 
 
 def check_shipping_by_the_printed_days(sellers, today):
@@ -507,25 +531,14 @@ def check_shipping_by_the_printed_days(sellers, today):
         day = today + timedelta(ahead)
         scored = compare(future, day)
         for name, lines in forecasts(sellers, today, ahead, 0).items():
-            assert Fraction(scored[name][2]) >= Fraction(table_of(lines)[day][0]), f"{name} is below it on {day}"
-
-
-def check_shortened_letters(sellers, today, max_ids):
-    option = ["--max-ids", str(max_ids)]
-    for name, letter in letters(sellers, today, *option):
-        lines = [re.sub("  +", "  ", line) for line in letter.splitlines() if line]
-        expected = list(expected_letter(sellers[name], today, max_ids))
-        assert lines == expected, "\n".join([letter, *expected])
-    for name, lines in forecasts(sellers, today, 3, None, *option).items():
-        expected = list(expected_forecast(sellers[name], today, 3, None, max_ids))
-        assert lines == expected, "\n".join([*lines, "", *expected])
+            assert Fraction(scored[name].points) >= Fraction(table_of(lines)[day].points), f"{name} is below it on {day}"
 
 
 def check_shortening_loses_nothing_else(sellers, today):
     """Sets each line beside the whole one. Only ids may be missing, and never those that are passed over."""
     for command, start in [("explain", "Not held against you"), ("forecast", "Ship by")]:
         whole = run(command, sellers, today).splitlines()
-        short = run(command, sellers, today, "--max-ids", "1").splitlines()
+        short = run(command, sellers, today, max_ids=1).splitlines()
         changed = [(before, after) for before, after in zip(whole, short, strict=True) if before != after]
         assert changed, "the sample should have a line to shorten"
         assert any(line.startswith("Passed over") and line.count("S-") > 1 for line in whole), "and one to leave whole"
@@ -533,6 +546,10 @@ def check_shortening_loses_nothing_else(sellers, today):
             kept, left = re.fullmatch(r"(.*) and ([\d,]+) more\.", after).groups()
             assert before.startswith(start) and before.startswith(f"{kept}, "), (before, after)
             assert kept.count("S-") + int(left.replace(",", "")) == before.count("S-"), (before, after)
+
+
+def first(count, sellers):
+    return dict(list(sellers.items())[:count])
 
 
 def check_day(today, count):
@@ -551,15 +568,16 @@ def check_day(today, count):
     check_earlier_years(sellers, today)
 
     # A forecast scores every day afresh, so these take fewer sellers.
-    names = list(sellers)
-    check_forecasts({name: sellers[name] for name in names[:25]}, table, today)
-    check_forecasts_with_added_orders({name: sellers[name] for name in names[:100]}, today)
-    check_the_forecast_comes_true({name: sellers[name] for name in names[:12]}, today, 90 if today == DAYS[0] else 7)
-    check_shipping_by_the_printed_days({name: sellers[name] for name in names[:12]}, today)
+    for days, pace in [(90, None), (rng.randint(1, 89), rng.choice([0, 7, 45, 1_000_000]))]:
+        check_forecasts(first(25, sellers), table, today, days, pace)
+    check_forecasts_with_added_orders(first(100, sellers), today)
+    check_the_forecast_comes_true(first(12, sellers), today, 90 if today == DAYS[0] else 7)
+    check_shipping_by_the_printed_days(first(12, sellers), today)
 
-    some = {name: sellers[name] for name in names[:40]}
-    check_shortened_letters(some, today, 1 + DAYS.index(today))
-    check_shortening_loses_nothing_else(some, today)
+    max_ids = 1 + DAYS.index(today)
+    check_letters(first(40, sellers), table, today, max_ids)
+    check_forecasts(first(40, sellers), table, today, days=3, pace=None, max_ids=max_ids)
+    check_shortening_loses_nothing_else(first(40, sellers), today)
 
 
 def main():
