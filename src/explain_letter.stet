@@ -53,13 +53,13 @@ fn points_table(standing: Standing) -> Text {
   unicode.format_table(rows, alignments)
 }
 
-fn fault_table(ranked: [ClassifiedOrder]) -> Text {
+fn fault_table(ranked: [ClassifiedOrder], today: Date) -> Text {
   var rows: List<List<Text>> = [["Held back by", "Why", "Was due", "Days old", "Points lost"]]
   for order in ranked {
     rows.push([
       order.id,
       order.verdict().title,
-      "{order.ship_by}",
+      "{order.ship_by(today)}",
       "{order.age_in_days}",
       "{order.lost()}",
     ])
@@ -77,11 +77,11 @@ fn what_stood_in_the_way(score: Score, ranked: [ClassifiedOrder], badge: Badge) 
   "Had {which} listed been shipped on time, you would have reached {badge.title}.\n"
 }
 
-fn held_back(standing: Standing, next: Goal?) -> Text {
+fn held_back(standing: Standing, next: Goal?, today: Date) -> Text {
   ranked = faults.ranked(standing.recent)
   if ranked.is_empty() { return "No order held you back.\n" }
 
-  var text = fault_table(ranked)
+  var text = fault_table(ranked, today)
   if next is some(wanted) {
     text += what_stood_in_the_way(standing.score, ranked, wanted.badge)
   }
@@ -108,7 +108,9 @@ pub fn report(standing: Standing, today: Date, options: ExplainOptions) -> Text 
   paragraphs = [
     headline(standing, today),
     points_table(standing),
-    held_back(standing, next) + exemptions(standing, options.max_ids) + date_warnings(standing),
+    held_back(standing, next, today)
+      + exemptions(standing, options.max_ids)
+      + date_warnings(standing),
     way_up(next),
   ]
 

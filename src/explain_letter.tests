@@ -35,7 +35,8 @@ test "a seller is told how many faults stood in the way" {
 }
 
 test "a seller with gold still sees each fault" {
-  text = told(good_today(100) + [classified(:late, 60, "S-9")])
+  late = ClassifiedOrder { ..classified(:late, 60, "S-9"), due_in_days: -22 }
+  text = told(good_today(100) + [late])
   expect text.ends_with(
     "\nS-9           not shipped on time  2026-12-15        60            1\n\nThere's no higher badge.\n"
   )

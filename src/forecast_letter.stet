@@ -51,14 +51,15 @@ fn day_table(forecast: Forecast, today: Date) -> Text {
   unicode.format_table(rows, alignments)
 }
 
-fn deadlines(standing: Standing, forecast: Forecast, max_ids: MaxIds?) -> Text {
-  waiting =
-    standing.recent.filter(order => order.verdict() is :not_due).sorted_by(order => order.ship_by)
+fn deadlines(standing: Standing, forecast: Forecast, today: Date, max_ids: MaxIds?) -> Text {
+  waiting = standing.recent
+    .filter(order => order.verdict() is :not_due)
+    .sorted_by(order => order.due_in_days)
   if waiting.is_empty() { return "" }
 
   var text = ""
-  for due in waiting.chunks_by(order => order.ship_by) {
-    text += "Ship by {due[0].ship_by}: {listed(due.map(order => order.id), max_ids)}.\n"
+  for due in waiting.chunks_by(order => order.due_in_days) {
+    text += "Ship by {due[0].ship_by(today)}: {listed(due.map(order => order.id), max_ids)}.\n"
   }
 
   text + "With all of that late, you would have {forecast.if_late.badge().title} today.\n"
@@ -86,7 +87,9 @@ pub fn report(standing: Standing, today: Date, options: ForecastOptions) -> Text
   paragraphs = [
     headline(standing.seller, forecast, today),
     day_table(forecast, today),
-    deadlines(standing, forecast, options.max_ids) + left_out(standing) + date_warnings(standing),
+    deadlines(standing, forecast, today, options.max_ids)
+      + left_out(standing)
+      + date_warnings(standing),
     keeping(forecast) + rising(forecast, date_of(options.days, today)),
   ]
 

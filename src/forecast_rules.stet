@@ -112,11 +112,10 @@ proof fn new_orders_earn_their_worth(
     == 3 * placed - a_month_old - two_months_old
 }
 
-// Today's run, and the forecast that was made from it.
+// Today's run: a seller's recent orders, and the forecast that was made from them.
 pub spec data FirstRun {
   today: Date,
-  given: List<Order>,
-  standing: Standing,
+  recent: List<ClassifiedOrder>,
   days: Days,
   chosen_pace: Size?,
   told: Forecast,
@@ -140,18 +139,17 @@ spec fn went_as_supposed(
   later: LaterRun,
   outcome_of: fn(Order) -> Outcome,
 ) -> Bool {
-  first.standing.is_of(first.standing.seller, first.given, first.today)
-    and 1 <= later.day <= first.days
+  1 <= later.day <= first.days
     and later.date.day_number() == first.today.day_number() + later.day
     and is_permutation(later.file, later.settled + later.expired + later.added)
     and is_scored(later.standing, later.file, later.date, outcome_of)
-    and later.settled.size == first.standing.recent.size
-    and (every at, order in first.standing.recent {
+    and later.settled.size == first.recent.size
+    and (every at, order in first.recent {
       later.settled[at].age_in_days(first.today) == order.age_in_days
         and later.settled[at].courier_failed == order.courier_failed
         and if order.outcome is :pending {
           outcome_of(later.settled[at]) is :on_time
-            or (outcome_of(later.settled[at]) is :pending and later.date.is_before(order.ship_by))
+            or (outcome_of(later.settled[at]) is :pending and later.day < order.due_in_days)
         } else {
           outcome_of(later.settled[at]) == order.outcome
         }
@@ -166,7 +164,7 @@ proof fn the_later_score_adds_up(
   later: LaterRun,
   outcome_of: fn(Order) -> Outcome,
 ) {
-  require Forecast.of(first.standing.recent, first.days, first.chosen_pace) == first.told
+  require Forecast.of(first.recent, first.days, first.chosen_pace) == first.told
   require went_as_supposed(first, later, outcome_of)
 
   claim later.standing.score.earned
@@ -181,7 +179,7 @@ proof fn the_later_score_adds_up(
   prove later.expired.sum(order => earns(order, outcome_of(order), later.date)) == 0
   prove later.expired.sum(order => loses(order, outcome_of(order), later.date)) == 0
 
-  (recent, settled) = (first.standing.recent, later.settled)
+  (recent, settled) = (first.recent, later.settled)
   prove every at, order in recent {
     loses(settled[at], outcome_of(settled[at]), later.date) == loses_on(order, later.day)
   }
@@ -195,14 +193,14 @@ pub proof fn shipping_by_the_deadlines_keeps_up_with_the_forecast(
   later: LaterRun,
   outcome_of: fn(Order) -> Outcome,
 ) {
-  require Forecast.of(first.standing.recent, first.days, first.chosen_pace) == first.told
+  require Forecast.of(first.recent, first.days, first.chosen_pace) == first.told
   require went_as_supposed(first, later, outcome_of)
 
   claim is_no_worse(later.standing.score, first.told.scores[later.day])
   claim later.standing.score.badge().percent >= first.told.scores[later.day].badge().percent
 
   the_later_score_adds_up(first, later, outcome_of)
-  (recent, settled) = (first.standing.recent, later.settled)
+  (recent, settled) = (first.recent, later.settled)
   prove every at, order in recent {
     earns(settled[at], outcome_of(settled[at]), later.date) >= earns_on(order, later.day)
   }
@@ -218,10 +216,10 @@ pub proof fn the_forecast_comes_true(
   later: LaterRun,
   outcome_of: fn(Order) -> Outcome,
 ) {
-  require Forecast.of(first.standing.recent, first.days, first.chosen_pace) == first.told
+  require Forecast.of(first.recent, first.days, first.chosen_pace) == first.told
   require went_as_supposed(first, later, outcome_of)
-  require every at, order in first.standing.recent {
-    if order.outcome is :pending and later.date.is_before(order.ship_by) {
+  require every at, order in first.recent {
+    if order.outcome is :pending and later.day < order.due_in_days {
       outcome_of(later.settled[at]) is :pending
     }
   }
@@ -229,7 +227,7 @@ pub proof fn the_forecast_comes_true(
   claim later.standing.score == first.told.scores[later.day]
 
   the_later_score_adds_up(first, later, outcome_of)
-  (recent, settled) = (first.standing.recent, later.settled)
+  (recent, settled) = (first.recent, later.settled)
   prove every at, order in recent {
     earns(settled[at], outcome_of(settled[at]), later.date) == earns_on(order, later.day)
   }

@@ -2,13 +2,20 @@
 import time { Date }
 import ./old_system { Outcome }
 
+// Its days are counted from the day that's scored.
 pub data ClassifiedOrder {
   id: Text,
   age_in_days: Int,
-  ship_by: Date,
-  due_in_days: Int,  // from the day to ship_by, so it's negative once that has passed
+  due_in_days: Int,  // negative once its deadline has passed
   outcome: Outcome,
   courier_failed: Bool,
+}
+
+// The deadline as a date, given the day that was scored.
+pub fn ClassifiedOrder.ship_by(self, today: Date) -> Date {
+  claim result.day_number() == today.day_number() + @due_in_days
+
+  today.plus_days(@due_in_days) else panic("the old system gave this deadline as a date")
 }
 
 pub const window_days = 90

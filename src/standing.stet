@@ -51,7 +51,6 @@ pub spec fn Standing.is_of(self, seller: Str, orders: [Order], today: Date) -> B
     and (every at, order in given {
       @recent[at].id == order.id
         and @recent[at].age_in_days == order.age_in_days(today)
-        and @recent[at].due_in_days == @recent[at].ship_by.day_number() - today.day_number()
         and @recent[at].courier_failed == order.courier_failed
         and (if order.is_placed_and_shipped_on(today) { @recent[at].outcome is :on_time })
     })
@@ -72,7 +71,8 @@ pub spec fn Standing.has_old_answers(self, orders: [Order], today: Date) -> Bool
       and day == today
       and answers.size == @recent.size
       and every at, answer in answers {
-        @recent[at].outcome == answer.outcome and @recent[at].ship_by == answer.ship_by
+        @recent[at].outcome == answer.outcome
+          and @recent[at].due_in_days == answer.ship_by.day_number() - today.day_number()
       }
   })
     and any OldSystem.rate(asked, day) returned rating {
@@ -99,7 +99,6 @@ pub fn Standing.of(seller: Str, orders: [Order], today: Date) -> Standing {
     recent.push(ClassifiedOrder {
       id: order.id,
       age_in_days: order.age_in_days(today),
-      ship_by: classification.ship_by,
       due_in_days: time.days_between(today, classification.ship_by),
       outcome: classification.outcome,
       courier_failed: order.courier_failed,
