@@ -92,10 +92,7 @@ fn pace_to_reach(badge: Badge, aged: Score, day: Day) -> Int {
     if pace >= 0 { is_enough(pace, badge, aged, day) == (pace >= result) }
   }
 
-  // New points count both above and below the line, so this solves
-  // 100 * (earned + points) >= percent * (total + points) for the least number of them.
-  shortfall = badge.percent * aged.total() - 100 * aged.earned
-  least_to_earn(shortfall.ceil_div(100 - badge.percent), day)
+  least_to_earn(aged.points_to_reach(badge), day)
 }
 
 // `aged` has a score for each day. A higher pace never lowers one, so the hardest day decides.

@@ -11,10 +11,5 @@ pub fn next_goal(score: Score) -> Goal? {
   claim if result is some(goal) { goal.good_orders >= 1 and score.badge().next() == goal.badge }
 
   badge = try score.badge().next()
-
-  // A good order adds its weight both above and below the line, so this solves
-  // 100 * (earned + n * weight) >= percent * (total + n * weight) for the least n.
-  shortfall = badge.percent * score.total() - 100 * score.earned
-  gain_per_order = (100 - badge.percent) * points.weight(0)
-  Goal { badge, good_orders: shortfall.ceil_div(gain_per_order) }
+  Goal { badge, good_orders: score.points_to_reach(badge).ceil_div(points.weight(0)) }
 }

@@ -41,6 +41,17 @@ pub fn Score.badge(self) -> Badge {
   if @reaches(:bronze) { :bronze } else { :no_badge }
 }
 
+// Returns the fewest new points that would reach the badge, which is 0 or less if it's reached now.
+pub fn Score.points_to_reach(self, badge: Badge) -> Int {
+  claim every more: Int {
+    (100 * (@earned + more) >= badge.percent * (@total() + more)) == (more >= result)
+  }
+
+  // New points count both above and below the line.
+  shortfall = badge.percent * @total() - 100 * @earned
+  shortfall.ceil_div(100 - badge.percent)
+}
+
 pub fn Score.is_above(self, other: Score) -> Bool {
   claim result == not is_no_worse(other, self)
 
