@@ -41,13 +41,13 @@ fn summary(standings: [Standing], today: Date) -> Text {
     text += "Left out: {later.with_noun("order", "orders")} placed after that day.\n"
   }
 
-  passed_over = standings.sum(each => each.passed_over.size)
+  passed_over = standings.sum(each => each.passed_over_ids.size)
   if passed_over > 0 {
     orders = passed_over.with_noun("order", "orders")
     text += "Passed over: the shipping or cancelling of {orders}, dated after that day.\n"
   }
 
-  doubtful = standings.sum(each => each.doubtful_years.size)
+  doubtful = standings.sum(each => each.doubtful_year_ids.size)
   if doubtful > 0 {
     orders = doubtful.with_noun("order", "orders")
     text += "Too old to count, but check the year it was placed: {orders}.\n"

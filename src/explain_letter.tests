@@ -11,8 +11,8 @@ fn told(recent: List<ClassifiedOrder>, seller: Str = "a", to_check: [Text] = [])
     recent,
     too_old: 0,
     not_placed_yet: 2,
-    passed_over: to_check,
-    doubtful_years: to_check,
+    passed_over_ids: to_check,
+    doubtful_year_ids: to_check,
   }
 
   report(standing, day("2027-01-06"), ExplainOptions { seller: none, max_ids: none })

@@ -1,11 +1,11 @@
 // A seller's score on each of the coming days, if there are no new faults.
 import ./badges { Badge }
-import ./pace { Day, least_to_earn, new_points, worth }
+import ./pace { DayOffset, least_to_earn, new_points, worth }
 import ./points { ClassifiedOrder, Verdict, weight }
 import ./score { Score }
 
-// How far a forecast looks ahead.
-pub type Days = Int where 1 <= it <= 90
+// How many days a forecast looks ahead.
+pub type ForecastLength = Int where 1 <= it <= 90
 
 // A badge, and the least pace that it takes.
 pub data Target { badge: Badge, pace: Int }
@@ -54,13 +54,13 @@ spec fn is_enough(pace: Int, badge: Badge, aged: Score, day: Int) -> Bool {
 
 // An order that isn't due yet is supposed to be shipped on its last day. It's good from then, or
 // from tomorrow if that's today.
-fn verdict_on(order: ClassifiedOrder, day: Day) -> Verdict {
+fn verdict_on(order: ClassifiedOrder, day: DayOffset) -> Verdict {
   verdict = order.verdict()
   if verdict is :not_due and day >= max(order.due_in_days, 1) { :good } else { verdict }
 }
 
 // The score on a day, if no new order comes.
-fn aged_score(recent: [ClassifiedOrder], day: Day) -> Score {
+fn aged_score(recent: [ClassifiedOrder], day: DayOffset) -> Score {
   claim result.earned == earned_on(recent, day) and result.lost == lost_on(recent, day)
 
   Score {
@@ -69,7 +69,7 @@ fn aged_score(recent: [ClassifiedOrder], day: Day) -> Score {
   }
 }
 
-fn with_new_orders(aged: Score, day: Day, pace: Int) -> Score {
+fn with_new_orders(aged: Score, day: DayOffset, pace: Int) -> Score {
   Score { earned: aged.earned + new_points(day, pace), lost: aged.lost }
 }
 
@@ -84,7 +84,7 @@ fn score_if_late(recent: [ClassifiedOrder]) -> Score {
 }
 
 // Returns the least pace that lifts a day's score to the badge.
-fn pace_to_reach(badge: Badge, aged: Score, day: Day) -> Int {
+fn pace_to_reach(badge: Badge, aged: Score, day: DayOffset) -> Int {
   require day >= 1
 
   claim result >= 0
@@ -116,7 +116,11 @@ pub spec fn has_on(recent: [ClassifiedOrder], badge: Badge, day: Int, pace: Int)
   100 * earned >= badge.percent * (earned + lost_on(recent, day) + 6)
 }
 
-pub fn Forecast.of(recent: [ClassifiedOrder], days: Days, chosen_pace: Size?) -> Forecast {
+pub fn Forecast.of(
+  recent: [ClassifiedOrder],
+  days: ForecastLength,
+  chosen_pace: Size?,
+) -> Forecast {
   claim result.pace
     == (chosen_pace else recent.count(
       order => 0 <= order.age_in_days <= 29 and order.outcome is :on_time | :pending

@@ -49,7 +49,7 @@ test "the next badge may take no new orders, or more than --pace allows" {
 test "each stated pace does what it says, as does a higher one, and a lower one doesn't" (
   good: List<(u8, u8)>,
   others: List<(Outcome, u8, u8)>,
-  days: Days,
+  days: ForecastLength,
   more: u16,
 ) {
   var recent = others.map(((outcome, age, due)) => {

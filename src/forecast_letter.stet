@@ -3,14 +3,14 @@ import cli
 import printf
 import time { Date }
 import unicode { Align }
-import ./forecast { Days, Forecast }
+import ./forecast { Forecast, ForecastLength }
 import ./letters { MaxIds, date_warnings, listed }
 import ./standing { Standing }
 
 pub data ForecastOptions {
-  seller: Text?,    // forecast only this seller's badge
-  days: Days = 30,  // how far to look ahead
-  pace: Pace?,      // new good orders per 30 days (default: each seller's own, of the last 30 days)
+  seller: Text?,  // forecast only this seller's badge
+  days: ForecastLength = 30,  // how far to look ahead
+  pace: Pace?,  // new good orders per 30 days (default: each seller's own, of the last 30 days)
   // show at most N ids on a line, and count the rest ("Passed over" and "Too old" show all)
   max_ids: MaxIds?,
 }

@@ -1,9 +1,9 @@
 // A forecast's rules. Two compare it with another forecast, and two with a run on a later day.
 import time { Date }
-import ./forecast { Days, Forecast, earned_on, earns_on, loses_on, lost_on }
+import ./forecast { Forecast, ForecastLength, earned_on, earns_on, loses_on, lost_on }
 import ./old_system { Outcome }
 import ./orders { Order }
-import ./pace { Day, a_higher_pace_is_worth_no_less, worth }
+import ./pace { DayOffset, a_higher_pace_is_worth_no_less, worth }
 import ./points { ClassifiedOrder }
 import ./rules { earns, is_scored, loses, the_score_adds_up_the_given_orders }
 import ./score { Score, is_no_worse }
@@ -15,11 +15,11 @@ pub proof fn faultless_orders_never_lower_a_forecast(
   recent: [ClassifiedOrder],
   added: [ClassifiedOrder],
   longer: [ClassifiedOrder],
-  days: Days,
+  days: ForecastLength,
   chosen_pace: Size?,
   before: Forecast,
   after: Forecast,
-  day: Day,
+  day: DayOffset,
 ) {
   require is_permutation(longer, recent + added), day <= days
   require every order in added { order.outcome is :on_time | :buyer_cancelled | :pending }
@@ -42,7 +42,7 @@ pub proof fn exempt_orders_change_no_forecast(
   recent: [ClassifiedOrder],
   added: [ClassifiedOrder],
   longer: [ClassifiedOrder],
-  days: Days,
+  days: ForecastLength,
   chosen_pace: Size?,
   before: Forecast,
   after: Forecast,
@@ -94,7 +94,7 @@ proof fn new_orders_earn_their_worth(
   added: [Order],
   today: Date,
   later: Date,
-  day: Day,
+  day: DayOffset,
   pace: Int,
   outcome_of: fn(Order) -> Outcome,
 ) {
@@ -116,7 +116,7 @@ proof fn new_orders_earn_their_worth(
 pub spec data FirstRun {
   today: Date,
   recent: List<ClassifiedOrder>,
-  days: Days,
+  days: ForecastLength,
   chosen_pace: Size?,
   told: Forecast,
 }
@@ -124,7 +124,7 @@ pub spec data FirstRun {
 // A run on a later day of the forecast. Its file has three kinds of orders, in any order.
 pub spec data LaterRun {
   date: Date,
-  day: Day,
+  day: DayOffset,
   file: List<Order>,
   settled: List<Order>,  // the first run's recent orders, with whatever has happened to them since
   expired: List<Order>,  // those that were too old already

@@ -43,12 +43,12 @@ fn warning(opening: Str, ids: [Text]) -> Text {
 
 // The lines that name the orders whose dates may be mistyped.
 pub fn date_warnings(standing: Standing) -> Text {
-  claim standing.passed_over.is_empty()
-    or result.contains(" {listed(standing.passed_over, none)}.\n")
-  claim standing.doubtful_years.is_empty()
-    or result.contains(" {listed(standing.doubtful_years, none)}.\n")
+  claim standing.passed_over_ids.is_empty()
+    or result.contains(" {listed(standing.passed_over_ids, none)}.\n")
+  claim standing.doubtful_year_ids.is_empty()
+    or result.contains(" {listed(standing.doubtful_year_ids, none)}.\n")
 
   passed_over = "Passed over, as it's dated after this day: the shipping or cancelling of"
   too_old = "Too old to count, but check the year it was placed:"
-  warning(passed_over, standing.passed_over) + warning(too_old, standing.doubtful_years)
+  warning(passed_over, standing.passed_over_ids) + warning(too_old, standing.doubtful_year_ids)
 }

@@ -1,7 +1,8 @@
 // What new good orders earn, if they come at a steady pace. A pace is a number of orders per 30
-// days, and days are counted from today, which is day 0.
+// days.
 
-pub type Day = Int where 0 <= it <= 90
+// A day of a forecast, counted from today, which is day 0.
+pub type DayOffset = Int where 0 <= it <= 90
 
 // How many new orders have been placed in all, by the end of a day.
 fn placed_by(day: Int, pace: Int) -> Int {
@@ -16,14 +17,14 @@ pub spec fn worth(day: Int, pace: Int) -> Int {
   5 * pace + (day - 60) * pace / 30
 }
 
-pub proof fn a_higher_pace_is_worth_no_less(day: Day, lower: Int, higher: Int) {
+pub proof fn a_higher_pace_is_worth_no_less(day: DayOffset, lower: Int, higher: Int) {
   require 0 <= lower <= higher
 
   claim 0 <= worth(day, lower) <= worth(day, higher)
 }
 
 // What all the new orders so far are worth on a day.
-pub fn new_points(day: Day, pace: Int) -> Int {
+pub fn new_points(day: DayOffset, pace: Int) -> Int {
   require pace >= 0
 
   claim result == worth(day, pace)
@@ -33,7 +34,7 @@ pub fn new_points(day: Day, pace: Int) -> Int {
 }
 
 // Returns the least pace at which the new orders are worth this many points on a day after today.
-pub fn least_to_earn(points: Int, day: Day) -> Int {
+pub fn least_to_earn(points: Int, day: DayOffset) -> Int {
   require day >= 1
 
   claim result >= 0

@@ -12,8 +12,8 @@ pub data Standing {
   recent: List<ClassifiedOrder>,
   too_old: Size,
   not_placed_yet: Size,
-  passed_over: List<Text>,     // the ids of the recent orders that have an event after the day
-  doubtful_years: List<Text>,  // the ids of the orders whose year needs checking
+  passed_over_ids: List<Text>,    // the recent orders that have an event after the day
+  doubtful_year_ids: List<Text>,  // the orders whose year needs checking
 }
 
 spec fn is_recent_and_a_year_on(event: Date, order: Order, today: Date) -> Bool {
@@ -58,8 +58,9 @@ pub spec fn Standing.is_of(self, seller: Str, orders: [Order], today: Date) -> B
     and @score.lost == @recent.sum(order => order.lost())
     and @too_old == orders.count(order => order.age_in_days(today) >= 90)
     and @recent.size + @too_old + @not_placed_yet == orders.size
-    and @passed_over == given.filter(order => order.has_event_after(today)).map(order => order.id)
-    and @doubtful_years
+    and @passed_over_ids
+      == given.filter(order => order.has_event_after(today)).map(order => order.id)
+    and @doubtful_year_ids
       == orders.filter(order => has_doubtful_year(order, today)).map(order => order.id)
 }
 
@@ -88,9 +89,9 @@ pub fn Standing.of(seller: Str, orders: [Order], today: Date) -> Standing {
 
   // The others have no weight, and may be from a year that the old system can't classify.
   in_window = orders.filter(order => 0 <= order.age_in_days(today) < window_days)
-  passed_over = in_window.filter(order => order.has_event_after(today)).map(order => order.id)
+  passed_over_ids = in_window.filter(order => order.has_event_after(today)).map(order => order.id)
   prove in_window == recent_of(orders, today)
-  prove passed_over
+  prove passed_over_ids
     == recent_of(orders, today).filter(order => order.has_event_after(today)).map(order => order.id)
 
   var recent = List<ClassifiedOrder>()
@@ -112,8 +113,10 @@ pub fn Standing.of(seller: Str, orders: [Order], today: Date) -> Standing {
     recent,
     too_old: orders.count(order => order.age_in_days(today) >= window_days),
     not_placed_yet: orders.count(order => order.age_in_days(today) < 0),
-    passed_over,
-    doubtful_years: orders.filter(order => has_doubtful_year(order, today)).map(order => order.id),
+    passed_over_ids,
+    doubtful_year_ids: orders
+      .filter(order => has_doubtful_year(order, today))
+      .map(order => order.id),
   }
 }
 
