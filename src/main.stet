@@ -8,6 +8,7 @@ import time { Date }
 import ./comparison
 import ./explain_letter { ExplainOptions }
 import ./forecast_letter { ForecastOptions }
+import ./names { plain_name }
 import ./old_system { UnknownYear }
 import ./orders { Order }
 import ./sheet { BadFile }
@@ -108,12 +109,12 @@ fn letters(
 
   claim if succeeds {
     every seller, _ in sellers {
-      (asked_for is some(name) and orders.plain_name(name) != seller)
+      (asked_for is some(name) and plain_name(name) != seller)
         or any letter(written, told, _) returned _ { written == kind and told.seller == seller }
     }
   }
 
-  only = asked_for.map(name => orders.plain_name(name))
+  only = asked_for.map(name => plain_name(name))
   chosen(sellers, only, today).map(each => letter(kind, each, today)).join("\n")
 }
 

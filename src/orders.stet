@@ -1,8 +1,8 @@
 // Reads the marketplace's file of orders, and groups them by seller.
 import csv
 import time { Date, TimeOfDay }
-import unicode
 import zone { LocalTime }
+import ./names { plain_id, plain_name }
 import ./sheet { BadFile, Column, Sheet, bad_line }
 
 pub type Party = buyer | seller
@@ -65,34 +65,9 @@ fn bad_cell(file: Sheet, column: Column, problem: Str) -> BadFile {
   bad_line(file.line(), "{column.name}: {problem}")
 }
 
-// The one spelling by which a seller or an order is known. Ç, for one, may be written as C and a
-// cedilla.
-pub fn plain_name(written: Str) -> Text { unicode.nfc(unicode.trim(written)) }
-
-table is_invisible(char: Char) -> Bool {
-  '\u{ad}'                => true  // a soft hyphen
-  '\u{200b}'..='\u{200f}' => true  // spaces and joiners of no width, and marks of direction
-  '\u{202a}'..='\u{202e}' => true  // changes of direction
-  '\u{2060}'..='\u{206f}' => true  // the word joiner, and other marks of format
-  '\u{feff}'              => true  // a byte-order mark
-  else                    => false
-}
-
-// The invisible characters are dropped first, since one could hide a space from trimming, or part a
-// letter from its accent.
-fn id_in(file: Sheet, column: Column) -> Text {
-  var visible = ""
-  for char in file.cell(column).chars {
-    if not is_invisible(char) { visible.push_char(char) }
-  }
-
-  checked_name(file, column, visible)
-}
-
-fn name_in(file: Sheet, column: Column) -> Text { checked_name(file, column, file.cell(column)) }
-
-fn checked_name(file: Sheet, column: Column, written: Str) -> Text {
-  name = plain_name(written)
+// `plain` gives the one spelling of the name or the id.
+fn name_in(file: Sheet, column: Column, plain: fn(Str) -> Text) -> Text {
+  name = plain(file.cell(column))
   if name.is_empty() { fail bad_cell(file, column, "can't be blank") }
 
   // Two stray quotes make one cell of all the rows between them.
@@ -146,8 +121,8 @@ fn flag_in(file: Sheet, column: Column) -> Bool {
 // Decodes the sheet's current row.
 fn decode(file: Sheet) -> Row {
   Row {
-    order_id: id_in(file, :order_id),
-    seller: name_in(file, :seller),
+    order_id: name_in(file, :order_id, plain_id),
+    seller: name_in(file, :seller, plain_name),
     placed_at: placing_time_in(file, :placed_at),
     shipped_at: event_time_in(file, :shipped_at),
     cancelled_at: event_time_in(file, :cancelled_at),

@@ -1,5 +1,6 @@
 import tasks
 import time { TimeOfDay }
+import unicode
 import zone
 import ./helpers { day, header, local }
 
