@@ -36,16 +36,6 @@ pub fn Order.is_placed_and_shipped_on(self, day: Date) -> Bool {
   @placed_at.date == day and @shipped_at?.date == day and @cancellation is none
 }
 
-// The old system passes over such a shipping or cancelling, as one that hasn't happened yet.
-pub fn Order.has_event_after(self, day: Date) -> Bool {
-  claim result
-    == ((@shipped_at is some(at) and at.date.day_number() > day.day_number())
-      or (@cancellation is some(event) and event.at.date.day_number() > day.day_number()))
-
-  (@shipped_at is some(at) and at.date.is_after(day))
-    or (@cancellation is some(event) and event.at.date.is_after(day))
-}
-
 type Row {
   order_id: Text,
   seller: Text,

@@ -16,6 +16,16 @@ pub data Standing {
   doubtful_year_ids: List<Text>,  // the orders whose year needs checking
 }
 
+// The old system passes over such a shipping or cancelling, as one that hasn't happened yet.
+fn has_event_after(order: Order, day: Date) -> Bool {
+  claim result
+    == ((order.shipped_at is some(at) and at.date.day_number() > day.day_number())
+      or (order.cancellation is some(event) and event.at.date.day_number() > day.day_number()))
+
+  (order.shipped_at is some(at) and at.date.is_after(day))
+    or (order.cancellation is some(event) and event.at.date.is_after(day))
+}
+
 spec fn is_recent_and_a_year_on(event: Date, order: Order, today: Date) -> Bool {
   today.day_number() - 89 <= event.day_number() <= today.day_number()
     and event.day_number() >= order.placed_at.date.day_number() + 365
@@ -59,7 +69,7 @@ pub spec fn Standing.is_of(self, seller: Str, orders: [Order], today: Date) -> B
     and @too_old == orders.count(order => order.age_in_days(today) >= 90)
     and @recent.size + @too_old + @not_placed_yet == orders.size
     and @passed_over_ids
-      == given.filter(order => order.has_event_after(today)).map(order => order.id)
+      == given.filter(order => has_event_after(order, today)).map(order => order.id)
     and @doubtful_year_ids
       == orders.filter(order => has_doubtful_year(order, today)).map(order => order.id)
 }
@@ -89,10 +99,12 @@ pub fn Standing.of(seller: Str, orders: [Order], today: Date) -> Standing {
 
   // The others have no weight, and may be from a year that the old system can't classify.
   in_window = orders.filter(order => 0 <= order.age_in_days(today) < window_days)
-  passed_over_ids = in_window.filter(order => order.has_event_after(today)).map(order => order.id)
+  passed_over_ids = in_window.filter(order => has_event_after(order, today)).map(order => order.id)
   prove in_window == recent_of(orders, today)
   prove passed_over_ids
-    == recent_of(orders, today).filter(order => order.has_event_after(today)).map(order => order.id)
+    == recent_of(orders, today)
+      .filter(order => has_event_after(order, today))
+      .map(order => order.id)
 
   var recent = List<ClassifiedOrder>()
   for at, classification in OldSystem.classify(in_window, today) {
