@@ -10,6 +10,7 @@ import ./explain_letter { ExplainOptions }
 import ./forecast_letter { ForecastOptions }
 import ./names { plain_name }
 import ./old_system { UnknownYear }
+import ./order_file
 import ./orders { Order }
 import ./sheet { BadFile }
 import ./standing { Standing }
@@ -46,11 +47,11 @@ fn date_in_turkey(now: Moment) -> Date { time.date(now + 3h) }
 fn read_sellers(file: cli.File) -> Map<Text, List<Order>> {
   claim if succeeds {
     any io.read_text(path, _) returned text {
-      path == file.path() and orders.is_read_from(result, text)
+      path == file.path() and order_file.is_read_from(result, text)
     }
   }
 
-  orders.read_by_seller(io.read_text(file.path()))
+  order_file.read_by_seller(io.read_text(file.path()))
 }
 
 // The standings of the sellers who get a letter, in the order of their letters.

@@ -1,8 +1,8 @@
 // These call the real Python module. test/legacy.py has more cases of its own rules.
 import ./helpers { day, header, last_known_year, unknown_year }
-import ./orders
+import ./order_file
 
-fn orders_of(rows: Str) -> List<Order> { orders.read_by_seller(header + rows)["a"] }
+fn orders_of(rows: Str) -> List<Order> { order_file.read_by_seller(header + rows)["a"] }
 
 // An order that's placed on Monday morning, the 14th, is due on Tuesday.
 const one_of_each = """

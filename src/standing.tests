@@ -2,10 +2,10 @@
 import ./goal
 import ./helpers { day, first_known_year, header, last_known_year, unknown_year }
 import ./old_system { UnknownYear }
-import ./orders
+import ./order_file
 
 fn score_of(rows: Str, today: Date) -> Score {
-  Standing.of("a", orders.read_by_seller(header + rows)["a"], today).score
+  Standing.of("a", order_file.read_by_seller(header + rows)["a"], today).score
 }
 
 // They're placed on both sides of the cutoff, and shipped at once or at the last moment.

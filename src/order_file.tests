@@ -1,8 +1,10 @@
+// These start from the text of a file, so they also cover sheet.stet, rows.stet and names.stet.
 import tasks
-import time { TimeOfDay }
+import time { Date, TimeOfDay }
 import unicode
-import zone
+import zone { LocalTime }
 import ./helpers { day, header, local }
+import ./orders { Cancellation }
 
 const sample = header + """
   1,Işık,2026-12-14 10:00,2026-12-15 09:30:05,,,
