@@ -29,13 +29,12 @@ pub proof fn faultless_orders_never_lower_a_forecast(
   claim is_no_worse(after.scores[day], before.scores[day])
   claim after.scores[day].badge().percent >= before.scores[day].badge().percent
 
+  // The added orders may raise the seller's own pace.
   prove 0 <= before.pace <= after.pace
 
   a_higher_pace_is_worth_no_less(day, before.pace, after.pace)
   prove earned_on(longer, day) >= earned_on(recent, day)
   prove lost_on(longer, day) == lost_on(recent, day)
-  prove after.scores[day].earned >= before.scores[day].earned
-    and after.scores[day].lost == before.scores[day].lost
 }
 
 pub proof fn exempt_orders_change_no_forecast(
@@ -60,7 +59,6 @@ pub proof fn exempt_orders_change_no_forecast(
   prove added.count(order => 0 <= order.age_in_days <= 29 and order.outcome is :on_time | :pending)
     == 0
   prove after.pace == before.pace
-  prove Score.of(longer) == Score.of(recent)
   prove every day in 0..=days {
     earned_on(longer, day) == earned_on(recent, day)
       and lost_on(longer, day) == lost_on(recent, day)
@@ -201,6 +199,8 @@ pub proof fn shipping_by_the_deadlines_keeps_up_with_the_forecast(
 
   the_later_score_adds_up(first, later, outcome_of)
   (recent, settled) = (first.recent, later.settled)
+
+  // An order that's shipped early only earns sooner.
   prove every at, order in recent {
     earns(settled[at], outcome_of(settled[at]), later.date) >= earns_on(order, later.day)
   }
@@ -228,6 +228,8 @@ pub proof fn the_forecast_comes_true(
 
   the_later_score_adds_up(first, later, outcome_of)
   (recent, settled) = (first.recent, later.settled)
+
+  // Each order earns just what was forecast for it.
   prove every at, order in recent {
     earns(settled[at], outcome_of(settled[at]), later.date) == earns_on(order, later.day)
   }

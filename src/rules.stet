@@ -186,7 +186,6 @@ pub proof fn the_promised_orders_earn_the_badge(
   claim if added.size < promise.good_orders { after.score.badge() == before.score.badge() }
 
   added_orders_add_their_points(before, after, given, added, longer, today, outcome_of)
-  prove every order in added { longer.has(order) and order.age_in_days(today) == 0 }
   prove every order in added { recent_of(longer, today).has(order) }
 
   // This is where the check on the old system's answers comes in.
