@@ -44,7 +44,8 @@ pub fn Score.badge(self) -> Badge {
 // Returns the fewest new points that would reach the badge, which is 0 or less if it's reached now.
 pub fn Score.points_to_reach(self, badge: Badge) -> Int {
   claim every more: Int {
-    (100 * (@earned + more) >= badge.percent * (@total() + more)) == (more >= result)
+    (100 * (@earned + more) >= badge.percent * (@earned + more + @lost + caution))
+      == (more >= result)
   }
 
   // New points count both above and below the line.
