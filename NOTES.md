@@ -37,15 +37,23 @@ These are the ones that neither SPEC.md nor README.md gives.
 - One bad row refuses the whole file, and the message gives the line where the row starts. A row is bad if it has the wrong number of cells, an event before its order was placed, half of a cancellation, a cell that its column doesn't allow, or an id that its seller has already used. That holds whatever the order's age. Two sellers may share an id.
 - Blank lines and rows whose cells are all blank are ignored, even above the header. Extra columns may have any names, but a column that matters can't be given twice.
 - The separator is whichever of comma, semicolon, tab and bar finds the columns in the header. `courier_failed` may also be true or false, y or n, t or f, on or off, or 1 or 0, in either case.
-- An hour with no minutes counts as a time.
+- An hour with no minutes counts as a time, and a written `00:00` is midnight.
 - A shipping with no time comes after a buyer's cancellation that has a time on the same day, so that order counts as cancelled before shipping. If neither has a time, the shipping comes first.
 - Spaces of any kind and line breaks around a cell are dropped, and an accented letter is the same whether it's written as one character or two. `--seller` is read in the same way. Ids that differ by capitals or inner spaces are different.
-- An id that has only invisible characters is a blank id, and refuses the file, even if the rest of its row is blank.
+- These invisible characters are dropped from an id, wherever they stand, before it's checked, ordered or printed: U+00AD, U+200B to U+200F, U+202A to U+202E, U+2060 to U+206F and U+FEFF. An id that has only those is a blank id, and refuses the file, even if the rest of its row is blank.
 
 ### The reports
 - Sellers are listed by score, best first, and then by the bytes of their names. Faults are listed costliest first, then newest first, and then by id. The ids on a line are listed by their bytes.
 - Fractions aren't reduced, so that both numbers can be traced to orders.
 - An order is reported as passed over once, even if both of its events are after the day, and even if it's exempt or its points wouldn't change.
+- An order's year needs checking if it has a shipping or cancelling that's dated both 0 to 89 days before the day, and 365 or more days after its placing. That changes no score.
+- A line that `--max-ids` shortens gives its first ids, and then says how many more there are, as in "A1, A10 and 3 more". Nothing else is shortened, so tables keep all their rows, and "With all of that late" covers every order that isn't due yet.
+
+### The forecast
+- `forecast` reads the file, chooses the sellers and fails as `explain` does. The owner has decided that a last day after 9999-12-31 is refused, as a wrong `--days`.
+- Its table has today, each day whose badge differs from the day before's, and the last day, each once.
+- It supposes that by the k-th day after today, k × pace / 30 new orders, rounded down, have been placed in all, on days off too, and that each is shipped on the day it's placed. A seller's own pace is their count of orders, 0 to 29 days old, that are shipped on time or not due yet.
+- An order that isn't due yet counts as good from its "Ship by" day, or from tomorrow if that's today, and for nothing before. Every other order keeps today's outcome and exemption, and all orders age as usual. Whatever the file dates after today never happens.
 - An order that isn't due yet isn't exempt, even if its courier failed, so a forecast treats it as any other. It's exempt only in "With all of that late", which scores today with those orders late.
 - The pace that keeps a badge is the least at which no day of the forecast has a lower badge than today's. A seller with no badge isn't given one. The pace for the next badge is the least at which the last day has that badge or better, whatever happens on the way.
-- Those two paces may be 0. They, and a seller's own pace, may be above the limit of `--pace`.
+- Those two paces don't depend on `--pace`, and may be 0. They, and a seller's own pace, may be above the limit of `--pace`.
